@@ -1,0 +1,104 @@
+// A tablet is a lesson written out with some signs: first their definitions, and then the words.
+import ./marks { Mark, is_fewest, is_legible, meaning, spells }
+import ./spelling { spell }
+
+// `lesson` and `runs` are what the scribe had in mind. Only `definitions` and `words` are on the
+// clay.
+pub type Tablet {
+  pub readonly lesson: List<Text>,
+  pub readonly runs: List<Text>,
+  pub readonly definitions: List<List<Mark>>,
+  pub readonly words: List<List<Mark>>,
+}
+  // Every sign is defined once, with letters and earlier signs alone, so none depends on itself.
+  claim @definitions.size == @runs.size
+  claim every place in 0..@runs.size {
+    is_best_spelling(@definitions[place], @runs[place], @runs[..place])
+  }
+  // Every word is there, with the fewest marks that the signs allow.
+  claim @words.size == @lesson.size
+  claim every line in 0..@lesson.size { is_best_spelling(@words[line], @lesson[line], @runs) }
+
+spec fn is_best_spelling(marks: [Mark], text: Str, runs: [Text]) -> Bool {
+  spells(marks, text.bytes, runs) and is_fewest(marks.size, text.bytes, runs)
+}
+
+pub fn Tablet.new(lesson: [Text], runs: [Text]) -> Tablet {
+  claim result.lesson == lesson and result.runs == runs
+
+  var definitions = List<List<Mark>>()
+  for place, run in runs { definitions.push(spell(run, runs[..place])) }
+  Tablet { lesson, runs, definitions, words: lesson.map(word => spell(word, runs)) }
+}
+
+// A definition takes one space for the sign itself, and one for each mark that explains it.
+pub fn Tablet.definition_space(self) -> Int { @definitions.sum(marks => 1 + marks.size) }
+
+pub fn Tablet.word_space(self) -> Int { @words.sum(marks => marks.size) }
+
+pub fn Tablet.space(self) -> Int {
+  claim result
+    == @runs.size + @definitions.sum(marks => marks.size) + @words.sum(marks => marks.size)
+
+  @definition_space() + @word_space()
+}
+
+// Reads the tablet as a stranger would, from the marks on the clay alone: learns each sign in turn
+// from its definition, and then expands the words. That gives back the lesson, letter for letter.
+pub fn Tablet.read_back(self) -> List<List<u8>> {
+  claim result == @lesson.map(word => word.bytes)
+  claim terminates
+
+  var learned = List<List<u8>>()
+  for place, definition in @definitions {
+    invariant has_learned(learned, @runs[..place])
+
+    proof reads_as_meant(definition, learned, @runs[..place])
+    learned.push(expand(definition, learned))
+  }
+
+  var read = List<List<u8>>()
+  for line, marks in @words {
+    invariant has_learned(read, @lesson[..line])
+
+    proof reads_as_meant(marks, learned, @runs)
+    read.push(expand(marks, learned))
+  }
+
+  read
+}
+
+fn expand(marks: [Mark], learned: [List<u8>]) -> List<u8> {
+  proved require is_legible(marks, learned.size)
+  claim result == marks.flat_map(mark => reading(mark, learned))
+
+  var letters = List<u8>()
+  for mark in marks {
+    match mark {
+      :letter(letter) => letters.push(letter)
+      :sign(place) => letters.extend(learned[place])
+    }
+  }
+
+  letters
+}
+
+spec fn reading(mark: Mark, learned: [List<u8>]) -> [u8] {
+  match mark {
+    :letter(letter) => [letter]
+    :sign(place) => if place < learned.size { learned[place] } else { [] }
+  }
+}
+
+spec fn has_learned(learned: [List<u8>], runs: [Text]) -> Bool {
+  learned.size == runs.size and every place in 0..runs.size { learned[place] == runs[place].bytes }
+}
+
+// A reader who has learned the signs takes the marks to mean what the scribe meant by them.
+proof fn reads_as_meant(marks: [Mark], learned: [List<u8>], runs: [Text]) {
+  require has_learned(learned, runs)
+  claim marks.flat_map(mark => reading(mark, learned))
+    == marks.flat_map(mark => meaning(mark, runs))
+
+  flat_map_same(marks, mark => reading(mark, learned), marks, mark => meaning(mark, runs))
+}
