@@ -1,0 +1,67 @@
+// The signs that a pupil has invented for one lesson.
+
+pub const max_signs = 12
+pub const longest_word = 14
+
+// A sign for a single letter could never save anything.
+pub type Run = Text where 2 <= it.size <= longest_word and it.bytes.all(c => c is 'A'..='Z')
+
+// Each sign in a list has a pigment of its own, by which it's easy to follow across the page.
+pub type Pigment = Int where 0 <= it < max_signs
+
+pub data Sign { key run: Run, pigment: Pigment }
+
+pub type Refusal = too_short | too_long | not_letters | already_invented | list_is_full
+
+pub type SignList { pub readonly signs: List<Sign> = [] }
+  claim @signs.size <= max_signs
+  // No run has two signs. Shorter runs come first, so a definition can use any sign that fits
+  // inside it, whichever was invented first.
+  claim every later in 0..@signs.size {
+    every earlier in 0..later {
+      @signs[earlier].run != @signs[later].run
+        and @signs[earlier].run.size <= @signs[later].run.size
+    }
+  }
+
+pub fn SignList.new() -> SignList { SignList {} }
+
+pub fn SignList.runs(self) -> List<Text> { @signs.map(sign => Text(sign.run)) }
+
+pub fn SignList.has(self, run: Str) -> Bool { @signs.any(sign => sign.run == run) }
+
+pub fn SignList.get(self, run: Str) -> Sign? { @signs.first_where(sign => sign.run == run) }
+
+pub fn SignList.invent(edit self, letters: Str) {
+  spec is_run = 2 <= letters.size <= longest_word and letters.bytes.all(c => c is 'A'..='Z')
+  claim succeeds == (is_run and not old @has(letters) and old @signs.size < max_signs)
+  claim if fails { identical(self, old self) }
+  claim if succeeds { @has(letters) and @signs.size == old @signs.size + 1 }
+  claim every sign in old @signs { @signs.has(sign) }
+
+  run = read_run(letters)
+  if @has(run) { fail Refusal.already_invented }
+  if @signs.size == max_signs { fail Refusal.list_is_full }
+  place = @signs.find_where(sign => sign.run.size > run.size) else @signs.size
+  @signs.insert(place, Sign { run, pigment: @free_pigment() })
+}
+
+pub fn SignList.flatten(edit self, run: Str) {
+  claim @signs == old @signs.filter(sign => sign.run != run)
+
+  @signs.retain(sign => sign.run != run)
+}
+
+fn read_run(letters: Str) -> Run {
+  if not letters.bytes.all(c => c is 'A'..='Z') { fail Refusal.not_letters }
+  if letters.size < 2 { fail Refusal.too_short }
+  Run.of(letters) else fail Refusal.too_long
+}
+
+fn SignList.free_pigment(self) -> Pigment {
+  for pigment in 0..max_signs {
+    if @signs.all(sign => sign.pigment != pigment) { return pigment }
+  }
+
+  panic("a list with room in it has a pigment left")
+}

@@ -1,0 +1,33 @@
+fn list_of(runs: [Str]) -> SignList {
+  var list = SignList()
+  for run in runs { list.invent(run) }
+  list
+}
+
+test "signs are listed shortest first, and otherwise as they were invented" {
+  expect list_of(["RING", "ING", "IGHT", "ER"]).runs() == ["ER", "ING", "RING", "IGHT"]
+}
+
+test "a sign needs two to fourteen capital letters that have no sign yet" {
+  var list = list_of(["ING"])
+  expect list.invent("") fails Refusal.too_short
+  expect list.invent("I") fails Refusal.too_short
+  expect list.invent("ABCDEFGHIJKLMNO") fails Refusal.too_long
+  expect list.invent("I G") fails Refusal.not_letters
+  expect list.invent("É") fails Refusal.not_letters
+  expect list.invent("ING") fails Refusal.already_invented
+  expect list.runs() == ["ING"]
+}
+
+test "there is no thirteenth sign" {
+  var list = list_of("AA BB CC DD EE FF GG HH II JJ KK LL".words().list())
+  expect list.invent("MM") fails Refusal.list_is_full
+}
+
+test "a flattened sign's pigment is used again, and the others keep theirs" {
+  var list = list_of(["AA", "BB", "CC"])
+  list.flatten("BB")
+  list.invent("DD")
+  expect list.runs() == ["AA", "CC", "DD"]
+  expect list.signs.map(sign => Int(sign.pigment)) == [0, 2, 1]
+}
