@@ -1,0 +1,16 @@
+test "the definitions come first, each after its head, and then the words" {
+  cells = cells_of(Tablet(["BRING", "IN"], ["ING", "RING"]))
+  expect cells.map(cell => "{cell.part.name} {cell.text[cell.from..cell.to]}") == [
+    "head ING", "definition I", "definition N", "definition G",
+    "head RING", "definition R", "definition ING",
+    "word B", "word RING", "word I", "word N",
+  ]
+  expect cells.count(cell => cell.ends_line()) == 4
+  expect Set.of(cells.map(cell => cell.id())).size == 11
+}
+
+test "marks run on to the next row, and those past the capacity are moved off the clay" {
+  expect corner(11, 14) == Point { x: 514.0, y: 30.0 }
+  expect corner(13, 14) == Point { x: 74.0, y: 80.0 }
+  expect corner(14, 14) == Point { x: 134.0, y: 114.0 }
+}

@@ -1,0 +1,45 @@
+.tablet {
+  display: grid;
+  position: relative;
+}
+
+.tablet > :global(svg) {
+  grid-area: 1 / 1;
+  width: 100%;
+}
+
+.marks {
+  overflow: visible;
+  will-change: transform;
+  user-select: none;
+}
+
+.cell {
+  color: var(--incised);
+  transition: translate 0.7s cubic-bezier(0.5, 0, 0.2, 1), color 0.7s;
+}
+
+.letter {
+  font: 700 24px var(--font-heading);
+  text-anchor: middle;
+  fill: currentColor;
+  text-shadow: 0.7px 1px 0 rgb(255 238 205 / 0.6);
+}
+
+.divider {
+  fill: currentColor;
+  opacity: 0.7;
+}
+
+.spilled {
+  color: var(--spilled);
+}
+
+.spilled .letter {
+  font-weight: 400;
+  text-shadow: none;
+}
+
+.spilled .divider {
+  opacity: 0.35;
+}
