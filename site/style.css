@@ -62,3 +62,53 @@ h1, h2, h3 {
 .tablet-side {
   grid-area: tablet;
 }
+
+.pigment-0 { --pigment: #7fb2f0 }
+.pigment-1 { --pigment: #f0876c }
+.pigment-2 { --pigment: #7fd0a2 }
+.pigment-3 { --pigment: #f3cf55 }
+.pigment-4 { --pigment: #c9a0ee }
+.pigment-5 { --pigment: #62cfd6 }
+.pigment-6 { --pigment: #f5a3c7 }
+.pigment-7 { --pigment: #b9d662 }
+.pigment-8 { --pigment: #f4f0e6 }
+.pigment-9 { --pigment: #f5a34b }
+.pigment-10 { --pigment: #a3aef7 }
+.pigment-11 { --pigment: #b8c4c2 }
+
+.bench {
+  grid-area: bench;
+  display: grid;
+  gap: 1rem;
+}
+
+.panel {
+  padding: 1rem;
+  border: 1px solid var(--line);
+  border-radius: 0.8rem;
+  background: var(--panel);
+}
+
+.panel h2 {
+  font-size: 1.15rem;
+}
+
+.aside {
+  margin: 0;
+  color: var(--faint);
+}
+
+.good {
+  color: var(--good);
+}
+
+.bad {
+  color: var(--spilled);
+}
+
+@media (prefers-reduced-motion: reduce) {
+  * {
+    animation: none !important;
+    transition: none !important;
+  }
+}

@@ -1,4 +1,5 @@
 import ./game
+import ./stylus_view { StylusView }
 import ./tablet_view { TabletView }
 
 view Page() {
@@ -9,6 +10,7 @@ view Page() {
         <Gauge/>
         <TabletView/>
       </section>
+      <div class="bench"><StylusView/></div>
     </main>
   </div>
 }

@@ -30,7 +30,7 @@ view Surface() {
       yChannelSelector="G"
       result="rough"
     />
-    <feGaussianBlur in="rough" stdDeviation="0.6" result="slab"/>
+    <feGaussianBlur in="rough" stdDeviation="0.9" result="slab"/>
     <feGaussianBlur in="slab" stdDeviation="8" result="cushion"/>
     <feTurbulence type="fractalNoise" baseFrequency="0.04" numOctaves="5" seed="3" result="grain"/>
     <feComposite in="cushion" in2="grain" operator="arithmetic" k2="0.9" k3="0.06" result="relief"/>

@@ -31,6 +31,7 @@ pub fn cells_of(tablet: Tablet) -> List<Cell> {
   var cells = List<Cell>()
   for place, marks in tablet.definitions {
     invariant cells.size == tablet.definitions[..place].sum(done => 1 + done.size)
+
     run = tablet.runs[place]
     cells.push(Cell { part: :head, text: run, from: 0, to: run.size, mark: :sign(place) })
     cells.append(line_of(:definition, run, marks, tablet.runs))
@@ -38,6 +39,7 @@ pub fn cells_of(tablet: Tablet) -> List<Cell> {
 
   for line, marks in tablet.words {
     invariant cells.size == tablet.definition_space() + tablet.words[..line].sum(done => done.size)
+
     cells.append(line_of(:word, tablet.lesson[line], marks, tablet.runs))
   }
 

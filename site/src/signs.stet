@@ -1,4 +1,5 @@
 // The signs that a pupil has invented for one lesson.
+import ./shapes { Shape }
 
 pub const max_signs = 12
 pub const longest_word = 14
@@ -10,6 +11,8 @@ pub type Run = Text where 2 <= it.size <= longest_word and it.bytes.all(c => c i
 pub type Pigment = Int where 0 <= it < max_signs
 
 pub data Sign { key run: Run, pigment: Pigment }
+
+pub fn Sign.shape(self) -> Shape { shapes.stock[@pigment] }
 
 pub type Refusal = too_short | too_long | not_letters | already_invented | list_is_full
 

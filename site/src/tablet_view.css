@@ -20,7 +20,7 @@
 }
 
 .letter {
-  font: 700 24px var(--font-heading);
+  font: 700 27px var(--font-heading);
   text-anchor: middle;
   fill: currentColor;
   text-shadow: 0.7px 1px 0 rgb(255 238 205 / 0.6);
@@ -42,4 +42,26 @@
 
 .spilled .divider {
   opacity: 0.35;
+}
+
+.band {
+  fill: color-mix(in srgb, var(--pigment) 55%, white);
+  opacity: 0.6;
+  shape-rendering: crispEdges;
+}
+
+.means {
+  fill: currentColor;
+}
+
+.pressed {
+  transform-origin: 30px 30px;
+  animation: press 0.45s cubic-bezier(0.3, 1.4, 0.6, 1) backwards;
+}
+
+@keyframes press {
+  from {
+    scale: 1.9;
+    opacity: 0;
+  }
 }

@@ -1,7 +1,11 @@
 // The tablet, with every mark in its place.
 import ./clay { Clay }
 import ./game
+import ./glyph { Dab, glyph_size }
 import ./layout { Cell, cell_height, cell_width }
+import ./signs { Sign }
+
+const sign_size = 38.0
 
 live cells = layout.cells_of(game.tablet)
 
@@ -31,8 +35,10 @@ view PlacedMark(cell: Cell, index: Int) {
     class.spilled={index >= game.lesson.capacity}
     style.translate="{@corner.x}px {@corner.y}px"
   >
-    if cell.mark is :letter(letter) {
-      <text class="letter" x={cell_width / 2.0} y="33.5">"{Char(letter)}"</text>
+    if cell.part != :word { <DefinitionBand cell={cell}/> }
+    match cell.mark {
+      :letter(letter) => <text class="letter" x={cell_width / 2.0} y="34.5">"{Char(letter)}"</text>
+      :sign(place) => if game.list.signs.get(place) is some(sign) { <PressedSign sign={sign}/> }
     }
     if cell.ends_line() {
       <path
@@ -41,4 +47,22 @@ view PlacedMark(cell: Cell, index: Int) {
       />
     }
   </g>
+}
+
+view PressedSign(sign: Sign) {
+  <g
+    class="sign pigment-{sign.pigment}"
+    data-run={sign.run}
+    transform="translate(3 6) scale({sign_size / glyph_size})"
+  >
+    <g class="pressed"><Dab shape={sign.shape()}/></g>
+  </g>
+}
+
+// A definition is washed with its sign's pigment, and its head points to the marks that explain it.
+view DefinitionBand(cell: Cell) {
+  sign = game.list.get(cell.text) else return
+
+  <rect class="band pigment-{sign.pigment}" y="1.5" width={cell_width} height={cell_height - 2.0}/>
+  if cell.part == :definition and cell.from == 0 { <path class="means" d="M-1 19l7 6l-7 6Z"/> }
 }

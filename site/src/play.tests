@@ -1,0 +1,13 @@
+// Steps and questions that the page tests share.
+import test_tabs { BrowserTab, css }
+
+pub fn invent(tab: BrowserTab, runs: Str) {
+  for run in runs.words() {
+    tab.type("Invent a sign for", run)
+    tab.click("Invent")
+  }
+}
+
+pub fn marks_drawn(tab: BrowserTab) -> Int { tab.count(css(".cell")) }
+
+pub fn forecast(tab: BrowserTab) -> List<Text> { tab.texts(css(".forecast :is(dd, p)")) }

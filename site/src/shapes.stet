@@ -1,0 +1,34 @@
+// What a sign looks like: a few wedges, pressed between the pegs of a five by five grid.
+
+pub const pegs_a_side = 5
+
+pub type Step = Int where 0 <= it < pegs_a_side
+pub data Peg { x: Step, y: Step }
+
+// If its head and tail are on the same peg, it's the hook that the corner of a stylus leaves.
+pub data Wedge { head: Peg, tail: Peg }
+
+pub type Shape = List<Wedge>
+
+// Each group of four digits is a wedge, as the x and y of its head and then those of its tail.
+// Most of these are real cuneiform signs, simplified.
+pub const stock: List<Shape> = [
+  shape_of("0242 2024 0044 0440"),
+  shape_of("0030 0232 0434 4044"),
+  shape_of("1212 3030 3434"),
+  shape_of("1014 3032 3234"),
+  shape_of("0141 0343 2024"),
+  shape_of("0032 0432 4044"),
+  shape_of("0202 2024 2242"),
+  shape_of("0004 2024 4044"),
+  shape_of("0232 4242"),
+  shape_of("0040 0444 0104 4144"),
+  shape_of("0143 0341"),
+  shape_of("0040 1214 3234"),
+]
+
+fn shape_of(code: Str) -> Shape {
+  code.words().list().map(digits => Wedge { head: peg_of(digits[..2]), tail: peg_of(digits[2..]) })
+}
+
+fn peg_of(digits: Str) -> Peg { Peg { x: Int(digits[0] - '0'), y: Int(digits[1] - '0') } }
