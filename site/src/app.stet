@@ -1,20 +1,41 @@
+import widgets/shortcuts { Command }
+import widgets/tooltips { Tooltips }
 import ./game
+import ./gauge { Gauge }
+import ./sign_list_view { SignListView }
 import ./stylus_view { StylusView }
 import ./tablet_view { TabletView }
 
+type Shortcut = undo | redo
+
+const commands: List<Command<Shortcut>> = [
+  Command { id: :undo, label: "Undo", keys: "mod+z" },
+  Command { id: :redo, label: "Redo", keys: "mod+shift+z" },
+]
+
+var listener = shortcuts.Listener()
+
+fn hear_key(event: KeyEvent) {
+  shortcut = @listener.press(event, commands) else return
+  match shortcut {
+    :undo => game.step_back()
+    :redo => game.step_forward()
+  }
+}
+
 view Page() {
-  <div class="school dark">
+  <div class="school dark" on.keydown={hear_key(event)}>
     <header class="masthead"><h1>"The Schoolboy’s Sign List"</h1></header>
     <main class="desk">
       <section class="tablet-side" aria-label="Your tablet">
         <Gauge/>
         <TabletView/>
       </section>
-      <div class="bench"><StylusView/></div>
+      <div class="bench">
+        <StylusView/>
+        <SignListView/>
+      </div>
     </main>
+    <Tooltips/>
   </div>
-}
-
-view Gauge() {
-  <p class="count">"{game.space} marks, and room for {game.lesson.capacity}"</p>
 }

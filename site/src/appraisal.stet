@@ -18,3 +18,10 @@ pub fn forecast(lesson: [Text], list: SignList, letters: Str) -> Forecast {
     definitions: then.definition_space() - now.definition_space(),
   )
 }
+
+// How many more marks the tablet would take without this sign. A poor sign's worth is negative.
+pub fn worth(lesson: [Text], list: SignList, run: Str) -> Int {
+  var shorter = list
+  shorter.flatten(run)
+  Tablet(lesson, shorter.runs()).space() - Tablet(lesson, list.runs()).space()
+}

@@ -11,3 +11,5 @@ pub fn invent(tab: BrowserTab, runs: Str) {
 pub fn marks_drawn(tab: BrowserTab) -> Int { tab.count(css(".cell")) }
 
 pub fn forecast(tab: BrowserTab) -> List<Text> { tab.texts(css(".forecast :is(dd, p)")) }
+
+pub fn runs_listed(tab: BrowserTab) -> List<Text> { tab.texts(css(".meaning b")) }

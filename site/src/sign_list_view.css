@@ -1,0 +1,60 @@
+.signs {
+  padding-block: 0.6rem;
+  outline: none;
+}
+
+header {
+  display: flex;
+  align-items: center;
+  margin: 0 -0.4rem 0.25rem 0;
+}
+
+h2 {
+  flex: 1;
+}
+
+.aside {
+  padding-bottom: 0.4rem;
+}
+
+ul {
+  margin: 0;
+  padding: 0;
+  list-style: none;
+}
+
+li {
+  --glyph-size: 2.1rem;
+  display: flex;
+  align-items: center;
+  gap: 0.6rem;
+  margin: 0;
+  padding-block: 0.3rem;
+  border-top: 1px solid var(--line);
+}
+
+.meaning {
+  flex: 1;
+  min-width: 0;
+  font-family: var(--font-heading);
+  line-height: 1.15;
+  overflow-wrap: anywhere;
+}
+
+.meaning b {
+  font-size: 1.05rem;
+}
+
+.spelled {
+  --glyph-size: 0.95rem;
+  display: flex;
+  flex-wrap: wrap;
+  align-items: center;
+  gap: 0.15rem;
+  color: var(--faint);
+  font-size: 0.85rem;
+}
+
+.worth {
+  white-space: nowrap;
+}

@@ -1,0 +1,84 @@
+// The pupil's signs, with what each one is worth and a way to flatten it.
+import icons { Icon }
+import ./appraisal
+import ./game
+import ./glyph { Glyph }
+import ./marks { Mark }
+import ./signs { Sign }
+
+pub view SignListView() {
+  <section class="panel signs" aria-labelledby="signs-title" tabindex="-1">
+    <header>
+      <h2 id="signs-title">"Your signs"</h2>
+      <button
+        class="ghost icon"
+        aria-label="Undo"
+        data-tip="Undo"
+        disabled={not game.can_undo}
+        on.click={game.step_back()}
+      >
+        <Icon name={icons.undo_2}/>
+      </button>
+      <button
+        class="ghost icon"
+        aria-label="Redo"
+        data-tip="Redo"
+        disabled={not game.can_redo}
+        on.click={game.step_forward()}
+      >
+        <Icon name={icons.redo_2}/>
+      </button>
+      <button
+        class="ghost small"
+        disabled={game.list.signs.is_empty()}
+        on.click={game.flatten_all()}
+      >
+        "Flatten all"
+      </button>
+    </header>
+    if game.list.signs.is_empty() {
+      <p class="aside">
+        "None yet. A sign takes one mark wherever it’s used, but first it has to be defined at the top of the tablet."
+      </p>
+    }
+    <ul>
+      for place, sign in game.list.signs {
+        <SignRow sign={sign} definition={game.tablet.definitions[place]}/>
+      }
+    </ul>
+  </section>
+}
+
+view SignRow(sign: Sign, definition: List<Mark>) {
+  live worth = appraisal.worth(game.lesson.words, game.list, sign.run)
+
+  <li>
+    <Glyph sign={sign}/>
+    <div class="meaning">
+      <b>{sign.run}</b>
+      if definition.any(mark => mark is :sign(_)) { <Definition marks={definition}/> }
+    </div>
+    <span class="worth" class.good={@worth > 0} class.bad={@worth < 0}>
+      {describe_worth(@worth)}
+    </span>
+    <button class="small" aria-label="Flatten {sign.run}" on.click={game.flatten(sign.run)}>
+      "Flatten"
+    </button>
+  </li>
+}
+
+view Definition(marks: List<Mark>) {
+  <span class="spelled">
+    "="
+    for order, mark in marks key order {
+      match mark {
+        :letter(letter) => <span>"{Char(letter)}"</span>
+        :sign(place) => if game.list.signs.get(place) is some(sign) { <Glyph sign={sign}/> }
+      }
+    }
+  </span>
+}
+
+fn describe_worth(worth: Int) -> Text {
+  if worth > 0 { "saves {worth}" } else if worth < 0 { "wastes {-worth}" } else { "saves nothing" }
+}

@@ -1,0 +1,47 @@
+import test_tabs { css, open_tab }
+import ./play { invent, marks_drawn, runs_listed }
+
+with test_tabs
+
+test "each sign shows what flattening it would cost, which changes as others are invented" {
+  tab = open_tab("/")
+  invent(tab, "GHT")
+  expect tab.texts(css(".worth")) == ["saves 12"]
+  invent(tab, "IGHT BRI")
+  expect runs_listed(tab) == ["GHT", "BRI", "IGHT"]
+
+  // BRIGHT is now BRI·GHT, which is the only use that a word has for GHT.
+  expect tab.texts(css(".worth")) == ["wastes 1", "wastes 1", "saves 4"]
+}
+
+test "flattening a sign rewrites the definitions that used it" {
+  tab = open_tab("/")
+  invent(tab, "GHT IGHT")
+  expect marks_drawn(tab) == 89 and tab.name_of(css(".spelled .glyph")) == "the sign for GHT"
+  tab.click("Flatten GHT")
+  expect marks_drawn(tab) == 87 and tab.count(css(".spelled")) == 0
+  expect tab.texts(css(".definition")) == ["I", "G", "H", "T"]
+}
+
+test "a double click flattens one sign" {
+  tab = open_tab("/")
+  invent(tab, "ING OUND IGHT")
+  tab.double_click("Flatten ING")
+  expect runs_listed(tab) == ["OUND", "IGHT"]
+}
+
+test "inventing and flattening can be undone and redone" {
+  tab = open_tab("/")
+  expect tab.is_disabled("Undo") and tab.is_disabled("Flatten all")
+  invent(tab, "ING IGHT")
+  tab.click("Flatten all")
+  expect marks_drawn(tab) == 106
+  tab.click("Undo")
+  expect runs_listed(tab) == ["ING", "IGHT"]
+  tab.press("ctrl+z")
+  expect runs_listed(tab) == ["ING"]
+  tab.press("ctrl+shift+z")
+  expect runs_listed(tab) == ["ING", "IGHT"]
+  tab.click("Flatten ING")
+  expect tab.is_disabled("Redo")
+}
