@@ -2,15 +2,18 @@ import widgets/shortcuts { Command }
 import widgets/tooltips { Tooltips }
 import ./game
 import ./gauge { Gauge }
+import ./lesson_view { LessonView }
 import ./sign_list_view { SignListView }
+import ./stylus
 import ./stylus_view { StylusView }
 import ./tablet_view { TabletView }
 
-type Shortcut = undo | redo
+type Shortcut = undo | redo | clear
 
 const commands: List<Command<Shortcut>> = [
   Command { id: :undo, label: "Undo", keys: "mod+z" },
   Command { id: :redo, label: "Redo", keys: "mod+shift+z" },
+  Command { id: :clear, label: "Clear the letters", keys: "escape" },
 ]
 
 var listener = shortcuts.Listener()
@@ -20,6 +23,7 @@ fn hear_key(event: KeyEvent) {
   match shortcut {
     :undo => game.step_back()
     :redo => game.step_forward()
+    :clear => stylus.write("")
   }
 }
 
@@ -27,6 +31,7 @@ view Page() {
   <div class="school dark" on.keydown={hear_key(event)}>
     <header class="masthead"><h1>"The Schoolboy’s Sign List"</h1></header>
     <main class="desk">
+      <LessonView/>
       <section class="tablet-side" aria-label="Your tablet">
         <Gauge/>
         <TabletView/>

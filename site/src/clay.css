@@ -14,6 +14,6 @@
   stroke-linecap: round;
 }
 
-.ruling.lit {
+.ruling.gleam {
   stroke: rgb(255 240 210 / 0.4);
 }

@@ -6,7 +6,7 @@ pub view Clay(capacity: Int, height: F64) {
   <svg class="clay" viewBox="0 0 {width} {height}" aria-hidden="true">
     <Surface/>
     <path class="slab" d={outline(capacity)} filter="url(#clay-surface)"/>
-    <path class="ruling lit" d={ruling(capacity)} transform="translate(0 1.3)"/>
+    <path class="ruling gleam" d={ruling(capacity)} transform="translate(0 1.3)"/>
     <path class="ruling" d={ruling(capacity)}/>
   </svg>
 }

@@ -1,7 +1,8 @@
 // The lesson that's open, and the signs that it's written with.
 import extra/undo { History }
 import ./lessons { lessons }
-import ./signs { SignList }
+import ./marks { Mark }
+import ./signs { Sign, SignList }
 import ./tablet { Tablet }
 
 var history = History<SignList>.new()
@@ -12,6 +13,10 @@ pub live tablet = Tablet(@lesson.words, @list.runs())
 pub live space = @tablet.space()
 pub live can_undo = @history.can_undo()
 pub live can_redo = @history.can_redo()
+
+pub fn sign_of(mark: Mark) -> Sign? {
+  if mark is :sign(place) { @list.signs.get(place) } else { none }
+}
 
 pub fn invent(run: Str) { change(it => it.invent(run)) }
 

@@ -1,6 +1,7 @@
 // Where each mark goes. Marks run on from row to row with no gaps, so the lesson fits exactly when
 // none of them is drawn off the clay.
 import ./marks { Mark }
+import ./runs { Span }
 import ./tablet { Tablet }
 
 pub const columns = 12
@@ -17,13 +18,14 @@ pub data Point { x: F64, y: F64 }
 // A definition begins with a head, which is the sign that it defines.
 pub type Part = head | definition | word
 
-// One mark, which stands for the letters `from..to` of the word or the run in `text`.
-pub data Cell { part: Part, text: Text, from: Int, to: Int, mark: Mark }
+// One mark, and the letters that it stands for.
+pub data Cell { part: Part, span: Span, mark: Mark }
 
 // This stays the same as the lesson is rewritten, so that a mark can be seen to move.
-pub fn Cell.id(self) -> Text { "{@part.name} {@text} {@from} {@to}" }
+pub fn Cell.id(self) -> Text { "{@part.name} {@span.text} {@span.from} {@span.to}" }
 
-pub fn Cell.ends_line(self) -> Bool { @part != :head and @to == @text.size }
+// Whether it's the first mark of a word, or the head of a definition.
+pub fn Cell.starts_line(self) -> Bool { @part != :definition and @span.from == 0 }
 
 pub fn cells_of(tablet: Tablet) -> List<Cell> {
   claim result.size == tablet.space()
@@ -33,7 +35,12 @@ pub fn cells_of(tablet: Tablet) -> List<Cell> {
     invariant cells.size == tablet.definitions[..place].sum(done => 1 + done.size)
 
     run = tablet.runs[place]
-    cells.push(Cell { part: :head, text: run, from: 0, to: run.size, mark: :sign(place) })
+    cells.push(Cell {
+      part: :head,
+      span: Span { text: run, from: 0, to: run.size },
+      mark: :sign(place),
+    })
+
     cells.append(line_of(:definition, run, marks, tablet.runs))
   }
 
@@ -52,7 +59,7 @@ pub fn line_of(part: Part, text: Str, marks: [Mark], runs: [Text]) -> List<Cell>
   var cells = List<Cell>(), from = 0
   for mark in marks {
     to = from + if mark is :sign(place) { runs[place].size } else { 1 }
-    cells.push(Cell { part, text, from, to, mark })
+    cells.push(Cell { part, span: Span { text, from, to }, mark })
     from = to
   }
 
@@ -64,6 +71,16 @@ pub fn corner(index: Int, capacity: Int) -> Point {
   x = margin + F64(index % columns) * cell_width
   y = margin + F64(index / columns) * cell_height
   if index < capacity { Point { x, y } } else { Point { x: x + spill.x, y: y + spill.y } }
+}
+
+// The index of the cell that a point is in, if it's in one of the first `count`.
+pub fn index_at(point: Point, count: Int, capacity: Int) -> Int? {
+  for index in 0..count {
+    Point { x, y } = corner(index, capacity)
+    if x <= point.x < x + cell_width and y <= point.y < y + cell_height { return index }
+  }
+
+  none
 }
 
 // The height of a drawing that has room for this many marks.

@@ -5,6 +5,7 @@ import ./game
 import ./glyph { Glyph }
 import ./marks { Mark }
 import ./signs { Sign }
+import ./stylus
 
 pub view SignListView() {
   <section class="panel signs" aria-labelledby="signs-title" tabindex="-1">
@@ -52,7 +53,7 @@ pub view SignListView() {
 view SignRow(sign: Sign, definition: List<Mark>) {
   live worth = appraisal.worth(game.lesson.words, game.list, sign.run)
 
-  <li>
+  <li on.pointerenter={stylus.point_at(Text(sign.run))} on.pointerleave={stylus.point_at(none)}>
     <Glyph sign={sign}/>
     <div class="meaning">
       <b>{sign.run}</b>
@@ -73,7 +74,7 @@ view Definition(marks: List<Mark>) {
     for order, mark in marks key order {
       match mark {
         :letter(letter) => <span>"{Char(letter)}"</span>
-        :sign(place) => if game.list.signs.get(place) is some(sign) { <Glyph sign={sign}/> }
+        :sign(_) => if game.sign_of(mark) is some(sign) { <Glyph sign={sign}/> }
       }
     }
   </span>

@@ -1,15 +1,71 @@
-// The run of letters that the pupil is thinking of giving a sign.
+// The run of letters that the pupil is thinking of giving a sign. It's typed, or it's picked out of
+// a word, by a drag or by a tap on each end.
 import ./appraisal
 import ./game
+import ./runs { Span }
+
+data Drag { start: Span, earlier_draft: Text }
 
 pub var draft = ""
+var drag: Drag? = none
+
+// A mark that has been tapped, and is waiting for a tap on the run's other end.
+var first_tap: Span? = none
+
+// The run of the sign that the pointer is resting on.
+var pointed_at: Text? = none
 
 pub live letters: Text = @draft.trim().upper_ascii()
 pub live forecast = appraisal.forecast(game.lesson.words, game.list, @letters)
 
-pub fn write(text: Str) { @draft = text }
+// The run to light up, wherever it occurs.
+live spotlight: Text = match @pointed_at {
+  some(run) if game.list.has(run) => run
+  else => if @letters.size > 1 { @letters } else { "" }
+}
+
+pub fn is_lit(span: Span) -> Bool { span.touches(@spotlight) or span == @first_tap }
+
+pub fn write(text: Str) {
+  @draft = text
+  @drag = none
+  @first_tap = none
+}
 
 pub fn invent() {
   game.invent(@letters) catch _ { return }  // The forecast already says why it's refused.
   write("")
+}
+
+pub fn point_at(run: Text?) { @pointed_at = run }
+
+pub fn press(mark: Span) {
+  start = match @first_tap {
+    some(tapped) if tapped.text == mark.text => tapped
+    else => mark
+  }
+
+  @drag = Drag { start, earlier_draft: @draft }
+  @first_tap = if start == mark { some(mark) } else { none }
+  slide_to(mark)
+}
+
+pub fn slide_to(mark: Span) {
+  start = @drag?.start else return
+  picked = start.reaching(mark) else return
+  @draft = picked.letters()
+  if mark != start { @first_tap = none }
+}
+
+// The focus goes to the button, so that Enter invents the sign that was picked.
+pub fn lift() {
+  if @drag is none { return }
+  @drag = none
+  if @forecast is :change(_, _, _) { Window.focus("invent") }
+}
+
+// A finger that turns out to be scrolling the page picks nothing.
+pub fn cancel_drag() {
+  earlier_draft = @drag?.earlier_draft else return
+  write(earlier_draft)
 }

@@ -57,8 +57,9 @@ fn signed(growth: Int) -> Text {
 
 fn explain(refusal: Refusal, letters: Str) -> Text {
   match refusal {
-    :too_short if letters.is_empty() => "Type a run of letters that several words share."
-    :too_short => "A sign stands for two letters or more."
+    :too_short if letters.is_empty() =>
+      "Drag across a run of letters that several words share, or type it here."
+    :too_short => "A sign stands for two letters or more. Tap the last one, or keep typing."
     :too_long => "A sign stands for {signs.longest_word} letters at most."
     :not_letters => "Use only the letters A to Z."
     :already_invented => "{letters} already has a sign."

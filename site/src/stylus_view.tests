@@ -39,7 +39,7 @@ test "letters that can't have a sign are refused, with the reason" {
   tab = open_tab("/")
   invent(tab, "ING")
   for (letters, reason) in [
-    ("g", "A sign stands for two letters or more."),
+    ("g", "A sign stands for two letters or more. Tap the last one, or keep typing."),
     ("ing", "ING already has a sign."),
     ("i g", "Use only the letters A to Z."),
     ("été", "Use only the letters A to Z."),

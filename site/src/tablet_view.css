@@ -12,10 +12,12 @@
   overflow: visible;
   will-change: transform;
   user-select: none;
+  touch-action: pan-y pinch-zoom;
 }
 
 .cell {
   color: var(--incised);
+  cursor: cell;
   transition: translate 0.7s cubic-bezier(0.5, 0, 0.2, 1), color 0.7s;
 }
 
@@ -28,7 +30,7 @@
 
 .divider {
   fill: currentColor;
-  opacity: 0.7;
+  opacity: 0.8;
 }
 
 .spilled {
@@ -54,6 +56,11 @@
   fill: currentColor;
 }
 
+/* The grain of the clay shows through the pigment. */
+.cell:not(.spilled) :global(.dab) {
+  opacity: 0.8;
+}
+
 .pressed {
   transform-origin: 30px 30px;
   animation: press 0.45s cubic-bezier(0.3, 1.4, 0.6, 1) backwards;
@@ -64,4 +71,18 @@
     scale: 1.9;
     opacity: 0;
   }
+}
+
+.glow {
+  fill: #fff3cf;
+  opacity: 0;
+  shape-rendering: crispEdges;
+}
+
+.glow.lit {
+  opacity: 0.75;
+}
+
+.spilled .glow.lit {
+  opacity: 0.2;
 }

@@ -2,10 +2,12 @@
 import ./clay { Clay }
 import ./game
 import ./glyph { Dab, glyph_size }
-import ./layout { Cell, cell_height, cell_width }
+import ./layout { Cell, Point, cell_height, cell_width }
+import ./runs { Span }
 import ./signs { Sign }
+import ./stylus
 
-const sign_size = 38.0
+const sign_size = 36.0
 
 live cells = layout.cells_of(game.tablet)
 
@@ -21,10 +23,22 @@ pub view TabletView() {
       viewBox="0 0 {layout.width} {@height}"
       role="img"
       aria-label="The tablet, with {game.space} marks and room for {game.lesson.capacity}"
+      on.pointerdown={
+        if event.button == 0 and span_under(event) is some(span) { stylus.press(span) }
+      }
+      on.pointermove={if span_under(event) is some(span) { stylus.slide_to(span) }}
+      on.pointerup={stylus.lift()}
+      on.pointercancel={stylus.cancel_drag()}
     >
       for index, cell in @cells key cell.id() { <PlacedMark cell={cell} index={index}/> }
     </svg>
   </div>
+}
+
+fn span_under(event: PointerEvent) -> Span? {
+  scale = layout.width / event.width
+  point = Point { x: event.x * scale, y: event.y * scale }
+  @cells[try layout.index_at(point, @cells.size, game.lesson.capacity)].span
 }
 
 view PlacedMark(cell: Cell, index: Int) {
@@ -36,15 +50,19 @@ view PlacedMark(cell: Cell, index: Int) {
     style.translate="{@corner.x}px {@corner.y}px"
   >
     if cell.part != :word { <DefinitionBand cell={cell}/> }
+    <rect
+      class="glow"
+      class.lit={stylus.is_lit(cell.span)}
+      y="3"
+      width={cell_width}
+      height={cell_height - 5.0}
+    />
     match cell.mark {
       :letter(letter) => <text class="letter" x={cell_width / 2.0} y="34.5">"{Char(letter)}"</text>
-      :sign(place) => if game.list.signs.get(place) is some(sign) { <PressedSign sign={sign}/> }
+      :sign(_) => if game.sign_of(cell.mark) is some(sign) { <PressedSign sign={sign}/> }
     }
-    if cell.ends_line() {
-      <path
-        class="divider"
-        d="M{cell_width - 3.0} 3h6l-2.2 7L{cell_width} {cell_height - 1.0}l-0.8 -39Z"
-      />
+    if cell.starts_line() {
+      <path class="divider" d="M-3.5 2h7l-2.3 8L0 {cell_height}L-1.2 10Z"/>
     }
   </g>
 }
@@ -53,7 +71,7 @@ view PressedSign(sign: Sign) {
   <g
     class="sign pigment-{sign.pigment}"
     data-run={sign.run}
-    transform="translate(3 6) scale({sign_size / glyph_size})"
+    transform="translate(4 7.5) scale({sign_size / glyph_size})"
   >
     <g class="pressed"><Dab shape={sign.shape()}/></g>
   </g>
@@ -61,8 +79,8 @@ view PressedSign(sign: Sign) {
 
 // A definition is washed with its sign's pigment, and its head points to the marks that explain it.
 view DefinitionBand(cell: Cell) {
-  sign = game.list.get(cell.text) else return
+  sign = game.list.get(cell.span.text) else return
 
   <rect class="band pigment-{sign.pigment}" y="1.5" width={cell_width} height={cell_height - 2.0}/>
-  if cell.part == :definition and cell.from == 0 { <path class="means" d="M-1 19l7 6l-7 6Z"/> }
+  if cell.part == :definition and cell.span.from == 0 { <path class="means" d="M-1 19l7 6l-7 6Z"/> }
 }

@@ -1,0 +1,93 @@
+import test_tabs { BrowserTab, css, open_blank_tab, open_tab }
+import ./play { runs_listed }
+
+with test_tabs
+
+fn draft_of(tab: BrowserTab) -> Text { tab.value("Invent a sign for") }
+
+fn word(text: Str) -> Text { css("[data-word={text}]") }
+
+// How far the middle of a letter is from the start of its word.
+fn offset(tab: BrowserTab, text: Str, index: Int) -> F64 {
+  tab.bounding_box(word(text)).width * (F64(index) + 0.5) / F64(text.size)
+}
+
+fn point_at_letter(tab: BrowserTab, text: Str, index: Int) {
+  tab.point_at(word(text), offset(tab, text, index), 10.0)
+}
+
+fn click_letter(tab: BrowserTab, text: Str, index: Int) {
+  point_at_letter(tab, text, index)
+  tab.pointer_down()
+  tab.pointer_up()
+}
+
+fn cell(number: Int) -> Text { css(".cell:nth-child({number})") }
+
+test "a drag picks a run in either direction, and Enter gives it a sign" {
+  tab = open_tab("/")
+  point_at_letter(tab, "SPRING", 3)
+  tab.pointer_down()
+  point_at_letter(tab, "SPRING", 1)
+  expect draft_of(tab) == "PRI"
+  point_at_letter(tab, "SPRING", 8)
+  tab.pointer_up()
+  point_at_letter(tab, "SPRING", 0)
+  expect draft_of(tab) == "ING"
+  tab.press("enter")
+  expect runs_listed(tab) == ["ING"]
+}
+
+test "a click on each end picks a run, and a click in another word starts again" {
+  tab = open_tab("/")
+  click_letter(tab, "NIGHT", 0)
+  expect tab.texts(css(".lesson .lit")) == ["N"]
+  click_letter(tab, "GROUND", 2)
+  click_letter(tab, "GROUND", 5)
+  expect draft_of(tab) == "OUND"
+  click_letter(tab, "GROUND", 0)
+  expect draft_of(tab) == "G"
+  tab.press("escape")
+  expect draft_of(tab) == "" and tab.count(css(".lit")) == 0
+}
+
+test "a drag on the tablet takes in whole signs, and stays in its word" {
+  tab = open_tab("/")
+  tab.set_reduced_motion(true)
+  play.invent(tab, "IGHT")
+
+  // After the definition's five marks come N·IGHT, L·IGHT and B·R·IGHT.
+  tab.drag(cell(11), cell(12))
+  expect draft_of(tab) == "RIGHT"
+  tab.drag(cell(8), cell(6))
+  expect draft_of(tab) == "L"
+}
+
+test "a touch that's interrupted leaves the letters as they were" {
+  tab = open_blank_tab()
+  tab.add_touch_screen()
+  tab.visit("/")
+  tab.type("Invent a sign for", "ING")
+  tab.finger_down(word("NIGHT"), offset(tab, "NIGHT", 1), 10.0)
+  tab.finger_move(word("NIGHT"), offset(tab, "NIGHT", 4), 10.0)
+  expect draft_of(tab) == "IGHT"
+  tab.cancel_touch()
+  expect draft_of(tab) == "ING"
+}
+
+test "the run is lit wherever it occurs, and so is a sign that's pointed at" {
+  tab = open_tab("/")
+  play.invent(tab, "OUND")
+  tab.type("Invent a sign for", "rig")
+  expect tab.texts(css(".lesson .lit")).join("") == "RIGRIG" and tab.count(css(".glow.lit")) == 6
+  tab.hover("Flatten OUND")
+  expect tab.texts(css(".lesson .lit")).join("") == "OUND".repeat(4)
+  tab.click("Flatten OUND")
+  expect tab.texts(css(".lesson .lit")).join("") == "RIGRIG"
+}
+
+test "the lesson is shaded as the tablet is written" {
+  tab = open_tab("/")
+  play.invent(tab, "ING RING")
+  expect tab.texts(css(".taken")) == ["ING", "RING", "RING", "RING", "ING", "ING", "RING", "ING"]
+}
