@@ -15,6 +15,12 @@
   --spilled: #f59b85;
   --clay: #cfab7e;
   --incised: #3e2612;
+  --background: var(--night);
+  --card: var(--panel);
+  --popover: var(--panel);
+  --secondary: #283656;
+  --accent: #33436a;
+  --border: var(--line);
 }
 
 body {

@@ -3,6 +3,7 @@ import widgets/tooltips { Tooltips }
 import ./game
 import ./gauge { Gauge }
 import ./lesson_view { LessonView }
+import ./shelf { Shelf }
 import ./sign_list_view { SignListView }
 import ./stylus
 import ./stylus_view { StylusView }
@@ -29,7 +30,10 @@ fn hear_key(event: KeyEvent) {
 
 view Page() {
   <div class="school dark" on.keydown={hear_key(event)}>
-    <header class="masthead"><h1>"The Schoolboy’s Sign List"</h1></header>
+    <header class="masthead">
+      <h1>"The Schoolboy’s Sign List"</h1>
+      <Shelf/>
+    </header>
     <main class="desk">
       <LessonView/>
       <section class="tablet-side" aria-label="Your tablet">

@@ -1,18 +1,24 @@
 // The lesson that's open, and the signs that it's written with.
+import router
+import storage
 import extra/undo { History }
 import ./lessons { lessons }
 import ./marks { Mark }
+import ./satchel { Satchel }
 import ./signs { Sign, SignList }
 import ./tablet { Tablet }
 
-var history = History<SignList>.new()
+// Each lesson has its own history. It's forgotten when another tab saves, so that Undo can't erase
+// what was done there.
+var histories = Map<Text, History<SignList>>()
+live saved = storage.slot("satchel", Satchel {}, on.outside_change: @histories.clear())
 
-pub live lesson = lessons[0]
-pub var list = SignList()
+pub live lesson = lessons.first_where(known => known.id == router.query("lesson")) else lessons[0]
+pub live list = @saved.value.work_on(@lesson.id).list
 pub live tablet = Tablet(@lesson.words, @list.runs())
 pub live space = @tablet.space()
-pub live can_undo = @history.can_undo()
-pub live can_redo = @history.can_redo()
+pub live can_undo = @histories.get(@lesson.id)?.can_undo() else false
+pub live can_redo = @histories.get(@lesson.id)?.can_redo() else false
 
 pub fn sign_of(mark: Mark) -> Sign? {
   if mark is :sign(place) { @list.signs.get(place) } else { none }
@@ -24,14 +30,22 @@ pub fn flatten(run: Str) { change(it => it.flatten(run)) }
 
 pub fn flatten_all() { change(it => it = SignList()) }
 
-pub fn step_back() { @history.undo(edit @list) }
+pub fn step_back() {
+  revise((edit history, edit changed) => history.undo(edit changed))
+}
 
-pub fn step_forward() { @history.redo(edit @list) }
+pub fn step_forward() {
+  revise((edit history, edit changed) => history.redo(edit changed))
+}
 
 fn change<E>(make_change: fn(edit SignList) fails E) fails E {
-  var changed = @list
-  make_change(edit changed)
-  if changed == @list { return }
-  @history.record(@list)
-  @list = changed
+  revise((edit history, edit changed) => history.change(edit changed, make_change))
+}
+
+// Lets `revision` change the open lesson's history and its signs, and saves the signs.
+fn revise<E>(revision: fn(edit History<SignList>, edit SignList) fails E) fails E {
+  id = @lesson.id
+  var changed = copy @list
+  revision(edit @histories.get_or_insert(id, History<SignList>.new()), edit changed)
+  @saved.change(it => it.keep_signs(id, changed))
 }

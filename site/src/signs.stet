@@ -1,4 +1,5 @@
 // The signs that a pupil has invented for one lesson.
+import json { Json }
 import ./shapes { Shape }
 
 pub const max_signs = 12
@@ -11,6 +12,7 @@ pub type Run = Text where 2 <= it.size <= longest_word and it.bytes.all(c => c i
 pub type Pigment = Int where 0 <= it < max_signs
 
 pub data Sign { key run: Run, pigment: Pigment }
+pub Sign is Json
 
 pub fn Sign.shape(self) -> Shape { shapes.stock[@pigment] }
 
@@ -26,6 +28,8 @@ pub type SignList { pub readonly signs: List<Sign> = [] }
         and @signs[earlier].run.size <= @signs[later].run.size
     }
   }
+
+pub SignList is Json
 
 pub fn SignList.new() -> SignList { SignList {} }
 

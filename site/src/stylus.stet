@@ -24,6 +24,12 @@ live spotlight: Text = match @pointed_at {
   else => if @letters.size > 1 { @letters } else { "" }
 }
 
+task start_each_lesson_afresh {
+  restart on game.lesson.id
+
+  write("")
+}
+
 pub fn is_lit(span: Span) -> Bool { span.touches(@spotlight) or span == @first_tap }
 
 pub fn write(text: Str) {

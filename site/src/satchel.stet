@@ -1,0 +1,17 @@
+// What's kept between visits.
+import json { Json }
+import ./signs { SignList }
+
+// `best` is the fewest marks that the lesson has been handed in with.
+pub data Work { list: SignList = SignList(), best: Int? = none }
+pub Work is Json
+
+// The work on each lesson, by the lesson's id.
+pub data Satchel { work: Map<Text, Work> = Map() }
+pub Satchel is Json
+
+pub fn Satchel.work_on(self, id: Str) -> Work { @work.get(id) else Work {} }
+
+pub fn Satchel.keep_signs(edit self, id: Str, list: SignList) {
+  @work.get_or_insert(id, Work {}).list = list
+}
