@@ -82,6 +82,11 @@ h1, h2, h3 {
 .pigment-10 { --pigment: #a3aef7 }
 .pigment-11 { --pigment: #b8c4c2 }
 
+/* A tablet that has been handed in is baked in the kiln. */
+.fired {
+  --clay: #d9905f;
+}
+
 .bench {
   grid-area: bench;
   display: grid;

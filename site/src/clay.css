@@ -5,6 +5,7 @@
 
 .slab {
   fill: var(--clay);
+  transition: fill 0.8s;
 }
 
 .ruling {

@@ -2,7 +2,7 @@
 import router
 import storage
 import extra/undo { History }
-import ./lessons { lessons }
+import ./lessons { Lesson, lessons }
 import ./marks { Mark }
 import ./satchel { Satchel }
 import ./signs { Sign, SignList }
@@ -17,8 +17,12 @@ pub live lesson = lessons.first_where(known => known.id == router.query("lesson"
 pub live list = @saved.value.work_on(@lesson.id).list
 pub live tablet = Tablet(@lesson.words, @list.runs())
 pub live space = @tablet.space()
+pub live grade = @lesson.grade(@space)
+pub live best = best_of(@lesson)
 pub live can_undo = @histories.get(@lesson.id)?.can_undo() else false
 pub live can_redo = @histories.get(@lesson.id)?.can_redo() else false
+
+pub fn best_of(shelved: Lesson) -> Int? { @saved.value.work_on(shelved.id).best }
 
 pub fn sign_of(mark: Mark) -> Sign? {
   if mark is :sign(place) { @list.signs.get(place) } else { none }
@@ -36,6 +40,11 @@ pub fn step_back() {
 
 pub fn step_forward() {
   revise((edit history, edit changed) => history.redo(edit changed))
+}
+
+pub fn hand_in() {
+  (id, marks) = (@lesson.id, @space)
+  @saved.change(it => it.record(id, marks))
 }
 
 fn change<E>(make_change: fn(edit SignList) fails E) fails E {

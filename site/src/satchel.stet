@@ -15,3 +15,8 @@ pub fn Satchel.work_on(self, id: Str) -> Work { @work.get(id) else Work {} }
 pub fn Satchel.keep_signs(edit self, id: Str, list: SignList) {
   @work.get_or_insert(id, Work {}).list = list
 }
+
+pub fn Satchel.record(edit self, id: Str, space: Int) {
+  edit work = @work.get_or_insert(id, Work {})
+  work.best = min(space, work.best else space)
+}

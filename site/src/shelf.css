@@ -32,3 +32,9 @@ a[aria-current]::before {
   border-radius: 2px;
   background: var(--gold);
 }
+
+a :global(.seal) {
+  --seal-size: 1.1rem;
+  position: absolute;
+  inset: -0.35rem -0.35rem auto auto;
+}

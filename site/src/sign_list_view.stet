@@ -4,6 +4,7 @@ import ./appraisal
 import ./game
 import ./glyph { Glyph }
 import ./marks { Mark }
+import ./marks_view { MarksView }
 import ./signs { Sign }
 import ./stylus
 
@@ -57,7 +58,9 @@ view SignRow(sign: Sign, definition: List<Mark>) {
     <Glyph sign={sign}/>
     <div class="meaning">
       <b>{sign.run}</b>
-      if definition.any(mark => mark is :sign(_)) { <Definition marks={definition}/> }
+      if definition.any(mark => mark is :sign(_)) {
+        <span class="spelled">"=" <MarksView marks={definition}/></span>
+      }
     </div>
     <span class="worth" class.good={@worth > 0} class.bad={@worth < 0}>
       {describe_worth(@worth)}
@@ -66,18 +69,6 @@ view SignRow(sign: Sign, definition: List<Mark>) {
       "Flatten"
     </button>
   </li>
-}
-
-view Definition(marks: List<Mark>) {
-  <span class="spelled">
-    "="
-    for order, mark in marks key order {
-      match mark {
-        :letter(letter) => <span>"{Char(letter)}"</span>
-        :sign(_) => if game.sign_of(mark) is some(sign) { <Glyph sign={sign}/> }
-      }
-    }
-  </span>
 }
 
 fn describe_worth(worth: Int) -> Text {

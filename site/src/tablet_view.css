@@ -8,6 +8,13 @@
   width: 100%;
 }
 
+.below {
+  grid-area: 1 / 1;
+  align-self: start;
+  z-index: 1;
+  padding-top: 0.75rem;
+}
+
 .marks {
   overflow: visible;
   will-change: transform;

@@ -2,6 +2,7 @@
 import ./clay { Clay }
 import ./game
 import ./glyph { Dab, glyph_size }
+import ./hand_in { HandIn }
 import ./layout { Cell, Point, cell_height, cell_width }
 import ./runs { Span }
 import ./signs { Sign }
@@ -15,7 +16,7 @@ live cells = layout.cells_of(game.tablet)
 live height = layout.height(max(game.space, game.lesson.letter_count()))
 
 pub view TabletView() {
-  <div class="tablet">
+  <div class="tablet" class.fired={game.best == game.space}>
     <Clay capacity={game.lesson.capacity} height={@height}/>
     <svg
       class="marks"
@@ -32,6 +33,14 @@ pub view TabletView() {
     >
       for index, cell in @cells key cell.id() { <PlacedMark cell={cell} index={index}/> }
     </svg>
+    if game.grade != :too_long {
+      <div
+        class="below"
+        style.margin-top="{100.0 * layout.height(game.lesson.capacity) / layout.width}%"
+      >
+        <HandIn key={game.lesson.id}/>
+      </div>
+    }
   </div>
 }
 

@@ -1,0 +1,93 @@
+.hand-in {
+  --seal-size: 2.75rem;
+  display: flex;
+  flex-wrap: wrap;
+  align-items: center;
+  justify-content: center;
+  gap: 0.5rem 0.9rem;
+  outline: none;
+  animation: appear 0.5s 0.4s backwards;
+}
+
+.hand-in > button {
+  height: 3rem;
+  padding-inline: 2rem;
+  font: 700 1.2rem var(--font-heading);
+  box-shadow: 0 0 2rem rgb(233 188 104 / 0.35);
+}
+
+p {
+  margin: 0;
+  font: 1.08rem / 1.35 var(--font-heading);
+}
+
+.reading {
+  width: min(40rem, 100vw - 1.5rem);
+  max-width: none;
+}
+
+h2 {
+  font-size: 1.4rem;
+  color: var(--gold);
+  outline: none;
+}
+
+ol {
+  --glyph-size: 1.35rem;
+  columns: 16rem;
+  column-gap: 2rem;
+  margin: 1rem 0;
+  padding: 0;
+  list-style: none;
+  font: 1rem var(--font-heading);
+}
+
+li {
+  display: flex;
+  align-items: center;
+  justify-content: space-between;
+  gap: 0.5rem;
+  height: 1.95rem;
+  margin: 0;
+  border-bottom: 1px solid var(--line);
+  break-inside: avoid;
+}
+
+.written {
+  display: flex;
+  align-items: center;
+  gap: 0.15rem;
+  color: var(--faint);
+}
+
+.read {
+  font-weight: 700;
+  letter-spacing: 0.04em;
+  animation: appear 0.35s calc(0.2s + var(--line-number) * 70ms) backwards;
+}
+
+.judgment {
+  --seal-size: 4rem;
+  display: flex;
+  align-items: center;
+  gap: 1rem;
+  animation: appear 0.5s 1.7s backwards;
+}
+
+.judgment b {
+  display: block;
+}
+
+footer {
+  display: flex;
+  justify-content: end;
+  gap: 0.5rem;
+  margin-top: 1rem;
+}
+
+@keyframes appear {
+  from {
+    opacity: 0;
+    translate: 0 0.4rem;
+  }
+}

@@ -1,0 +1,75 @@
+// Handing in a tablet that fits, for the teacher to read back.
+import widgets/dialog { Dialog }
+import ./game
+import ./lessons { lessons }
+import ./marks_view { MarksView }
+import ./seal { Seal }
+
+live next_lesson = lessons.get((lessons.find(game.lesson) else lessons.size) + 1)
+
+// This stands where the marks used to spill, so it's only drawn while the lesson fits.
+pub view HandIn() {
+  var is_reading = false
+
+  <div class="hand-in" tabindex="-1">
+    if game.best is some(best) and best <= game.space {
+      <Seal grade={game.lesson.grade(best)}/>
+      <p>"You’ve handed this lesson in with {best} marks."</p>
+      <NextLesson/>
+    } else {
+      <button
+        class="primary"
+        on.click={
+          game.hand_in()
+          @is_reading = true
+        }
+      >
+        "Hand it in"
+      </button>
+    }
+    if @is_reading { <Reading on.close={@is_reading = false}/> }
+  </div>
+}
+
+view Reading(on.close) {
+  <Dialog class="reading" aria-labelledby="reading-title" on.close={on.close()}>
+    <h2 id="reading-title" tabindex="-1" autofocus>"The teacher reads your tablet back"</h2>
+    <ol>
+      for line, letters in game.tablet.read_back() key line {
+        <li style.--line-number={line}>
+          <span class="written"><MarksView marks={game.tablet.words[line]}/></span>
+          <span class="read">{letters.utf8_lossy()}</span>
+        </li>
+      }
+    </ol>
+    <div class="judgment">
+      <Seal grade={game.grade}/>
+      <p>
+        <b>"{game.lesson.letter_count()} letters in {game.space} marks, and not one lost. "</b>
+        {praise(game.space - game.lesson.teachers_space())}
+      </p>
+    </div>
+    <footer>
+      <button on.click={on.close()}>"Back to the tablet"</button>
+      <NextLesson/>
+    </footer>
+  </Dialog>
+}
+
+view NextLesson() {
+  next = @next_lesson else return
+
+  <a class="button primary" href="?lesson={next.id}">"Next lesson"</a>
+}
+
+fn praise(marks_behind: Int) -> Text {
+  if marks_behind < 0 {
+    return "“That is shorter than mine. Sit here, and I will take your bench.”"
+  }
+
+  if marks_behind == 0 {
+    return "“I could do no better myself. You will be a scribe.”"
+  }
+
+  "“It will do. Save {marks_behind.with_noun("more mark", "more marks")} and you shall have my gold seal.”"
+}
