@@ -15,12 +15,6 @@
   --spilled: #f59b85;
   --clay: #cfab7e;
   --incised: #3e2612;
-  --background: var(--night);
-  --card: var(--panel);
-  --popover: var(--panel);
-  --secondary: #283656;
-  --accent: #33436a;
-  --border: var(--line);
 }
 
 body {
@@ -30,6 +24,12 @@ body {
 }
 
 .school {
+  --background: var(--night);
+  --card: var(--panel);
+  --popover: var(--panel);
+  --secondary: #283656;
+  --accent: #33436a;
+  --border: var(--line);
   max-width: 88rem;
   margin-inline: auto;
   padding: 0 1.5rem 1.5rem;
@@ -102,6 +102,20 @@ h1, h2, h3 {
 
 .panel h2 {
   font-size: 1.15rem;
+}
+
+dialog h2 {
+  margin-bottom: 0.3rem;
+  font-size: 1.4rem;
+  color: var(--gold);
+  outline: none;
+}
+
+dialog footer {
+  display: flex;
+  justify-content: end;
+  gap: 0.5rem;
+  margin-top: 1rem;
 }
 
 .aside {

@@ -1,5 +1,6 @@
 import widgets/shortcuts { Command }
 import widgets/tooltips { Tooltips }
+import ./big_brother { BigBrother }
 import ./game
 import ./gauge { Gauge }
 import ./lesson_view { LessonView }
@@ -43,6 +44,7 @@ view Page() {
       <div class="bench">
         <StylusView/>
         <SignListView/>
+        <BigBrother/>
       </div>
     </main>
     <Tooltips/>

@@ -5,6 +5,7 @@ import extra/undo { History }
 import ./lessons { Lesson, lessons }
 import ./marks { Mark }
 import ./satchel { Satchel }
+import ./shapes { Shape }
 import ./signs { Sign, SignList }
 import ./tablet { Tablet }
 
@@ -31,6 +32,8 @@ pub fn sign_of(mark: Mark) -> Sign? {
 pub fn invent(run: Str) { change(it => it.invent(run)) }
 
 pub fn flatten(run: Str) { change(it => it.flatten(run)) }
+
+pub fn recut(run: Str, shape: Shape) { change(it => it.recut(run, shape)) }
 
 pub fn flatten_all() { change(it => it = SignList()) }
 

@@ -33,6 +33,11 @@ pub view Wedges(shape: Shape) {
 
 pub fn position(step: Int) -> F64 { 10.0 + 10.0 * F64(step) }
 
+// The peg that's nearest to a point, which is given as a fraction of the way across or down.
+pub fn nearest_step(fraction: F64) -> Int {
+  ((fraction * glyph_size - 10.0) / 10.0).round().to_int_clamped(0, shapes.pegs_a_side - 1)
+}
+
 fn reach(wedge: Wedge) -> (F64, F64) {
   (position(wedge.tail.x) - position(wedge.head.x), position(wedge.tail.y) - position(wedge.head.y))
 }

@@ -26,12 +26,6 @@ p {
   max-width: none;
 }
 
-h2 {
-  font-size: 1.4rem;
-  color: var(--gold);
-  outline: none;
-}
-
 ol {
   --glyph-size: 1.35rem;
   columns: 16rem;
@@ -76,13 +70,6 @@ li {
 
 .judgment b {
   display: block;
-}
-
-footer {
-  display: flex;
-  justify-content: end;
-  gap: 0.5rem;
-  margin-top: 1rem;
 }
 
 @keyframes appear {

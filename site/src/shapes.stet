@@ -1,17 +1,26 @@
 // What a sign looks like: a few wedges, pressed between the pegs of a five by five grid.
+import json { Json }
 
 pub const pegs_a_side = 5
+pub const max_wedges = 8
 
 pub type Step = Int where 0 <= it < pegs_a_side
 pub data Peg { x: Step, y: Step }
+pub Peg is Json
 
 // If its head and tail are on the same peg, it's the hook that the corner of a stylus leaves.
 pub data Wedge { head: Peg, tail: Peg }
+pub Wedge is Json
 
 pub type Shape = List<Wedge>
 
+// The order in which the wedges were pressed makes no difference.
+pub fn look_alike(a: Shape, b: Shape) -> Bool {
+  a.all(wedge => b.has(wedge)) and b.all(wedge => a.has(wedge))
+}
+
 // Each group of four digits is a wedge, as the x and y of its head and then those of its tail.
-// Most of these are real cuneiform signs, simplified.
+// A new sign has the shape that goes with its pigment, until the pupil cuts another.
 pub const stock: List<Shape> = [
   shape_of("0242 2024 0044 0440"),
   shape_of("0030 0232 0434 4044"),

@@ -58,3 +58,21 @@ li {
 .worth {
   white-space: nowrap;
 }
+
+.recut {
+  position: relative;
+  display: flex;
+  flex: none;
+  width: auto;
+}
+
+.recut > :global(svg:last-child) {
+  position: absolute;
+  inset: auto -0.35rem -0.2rem auto;
+  width: 1rem;
+  height: 1rem;
+  padding: 0.15rem;
+  border-radius: 50%;
+  color: var(--chalk);
+  background: var(--accent);
+}

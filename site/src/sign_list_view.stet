@@ -1,6 +1,7 @@
 // The pupil's signs, with what each one is worth and a way to flatten it.
 import icons { Icon }
 import ./appraisal
+import ./cutter { Cutter }
 import ./game
 import ./glyph { Glyph }
 import ./marks { Mark }
@@ -52,10 +53,20 @@ pub view SignListView() {
 }
 
 view SignRow(sign: Sign, definition: List<Mark>) {
+  var is_cutting = false
+
   live worth = appraisal.worth(game.lesson.words, game.list, sign.run)
 
   <li on.pointerenter={stylus.point_at(Text(sign.run))} on.pointerleave={stylus.point_at(none)}>
-    <Glyph sign={sign}/>
+    <button
+      class="plain recut"
+      aria-label="Reshape {sign.run}"
+      data-tip="Give it a shape of your own"
+      on.click={@is_cutting = true}
+    >
+      <Glyph sign={sign}/>
+      <Icon name={icons.pencil}/>
+    </button>
     <div class="meaning">
       <b>{sign.run}</b>
       if definition.any(mark => mark is :sign(_)) {
@@ -69,6 +80,7 @@ view SignRow(sign: Sign, definition: List<Mark>) {
       "Flatten"
     </button>
   </li>
+  if @is_cutting { <Cutter sign={sign} on.close={@is_cutting = false}/> }
 }
 
 fn describe_worth(worth: Int) -> Text {

@@ -11,10 +11,10 @@ pub type Run = Text where 2 <= it.size <= longest_word and it.bytes.all(c => c i
 // Each sign in a list has a pigment of its own, by which it's easy to follow across the page.
 pub type Pigment = Int where 0 <= it < max_signs
 
-pub data Sign { key run: Run, pigment: Pigment }
+pub data Sign { key run: Run, pigment: Pigment, own_shape: Shape? = none }
 pub Sign is Json
 
-pub fn Sign.shape(self) -> Shape { shapes.stock[@pigment] }
+pub fn Sign.shape(self) -> Shape { @own_shape else shapes.stock[@pigment] }
 
 pub type Refusal = too_short | too_long | not_letters | already_invented | list_is_full
 
@@ -22,6 +22,7 @@ pub type SignList { pub readonly signs: List<Sign> = [] }
   claim @signs.size <= max_signs
   // No run has two signs. Shorter runs come first, so a definition can use any sign that fits
   // inside it, whichever was invented first.
+  // allow(slow-guard): the claim above keeps the list to a dozen signs.
   claim every later in 0..@signs.size {
     every earlier in 0..later {
       @signs[earlier].run != @signs[later].run
@@ -57,6 +58,23 @@ pub fn SignList.flatten(edit self, run: Str) {
   claim @signs == old @signs.filter(sign => sign.run != run)
 
   @signs.retain(sign => sign.run != run)
+}
+
+// Whether the sign for `run` could be mistaken for another, if it had this shape. The other stock
+// shapes count even while they're not in use, since the next sign will be given one.
+pub fn SignList.is_shape_taken(self, shape: Shape, run: Str) -> Bool {
+  own_stock = @get(run).map(sign => shapes.stock[sign.pigment])
+  @signs.any(sign => sign.run != run and shapes.look_alike(sign.shape(), shape))
+    or shapes.stock.any(stock => stock != own_stock and shapes.look_alike(stock, shape))
+}
+
+// Does nothing if the shape is blank or taken.
+pub fn SignList.recut(edit self, run: Str, shape: Shape) {
+  claim @signs.map(sign => sign.run) == old @signs.map(sign => sign.run)
+
+  if shape.is_empty() or @is_shape_taken(shape, run) { return }
+  place = @signs.find_where(sign => sign.run == run) else return
+  @signs[place].own_shape = shape
 }
 
 fn read_run(letters: Str) -> Run {

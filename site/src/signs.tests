@@ -31,3 +31,20 @@ test "a flattened sign's pigment is used again, and the others keep theirs" {
   expect list.runs() == ["AA", "CC", "DD"]
   expect list.signs.map(sign => Int(sign.pigment)) == [0, 2, 1]
 }
+
+test "no two stock shapes look alike" {
+  expect shapes.stock.size == max_signs
+  for shape in shapes.stock {
+    expect shapes.stock.count(other => shapes.look_alike(shape, other)) == 1
+  }
+}
+
+test "a sign can't be recut to look like another, now or to come" {
+  var list = list_of(["AA", "BB"])
+  own: Shape = shapes.stock[0][..2]
+  list.recut("AA", own)
+  for taken in [own.reversed(), shapes.stock[0], shapes.stock[7], []] { list.recut("BB", taken) }
+  expect list.signs.map(sign => sign.shape()) == [own, shapes.stock[1]]
+  list.recut("AA", shapes.stock[0])
+  expect list.signs[0].shape() == shapes.stock[0]
+}

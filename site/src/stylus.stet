@@ -43,6 +43,11 @@ pub fn invent() {
   write("")
 }
 
+pub fn offer(run: Str) {
+  write(run)
+  focus_button()
+}
+
 pub fn point_at(run: Text?) { @pointed_at = run }
 
 pub fn press(mark: Span) {
@@ -63,10 +68,14 @@ pub fn slide_to(mark: Span) {
   if mark != start { @first_tap = none }
 }
 
-// The focus goes to the button, so that Enter invents the sign that was picked.
 pub fn lift() {
   if @drag is none { return }
   @drag = none
+  focus_button()
+}
+
+// With the focus on the button, Enter invents the sign that was picked.
+fn focus_button() {
   if @forecast is :change(_, _, _) { Window.focus("invent") }
 }
 

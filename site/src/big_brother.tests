@@ -1,0 +1,27 @@
+import test_tabs { css, open_tab }
+import ./play { invent, runs_listed }
+
+with test_tabs
+
+test "a hint points at two words, gives the run if asked, and goes once it's out of date" {
+  tab = open_tab("/")
+  tab.click("Ask an older pupil")
+  expect tab.texts(css(".speech")) == ["“Look for 4 letters that NIGHT and LIGHT share.”"]
+  tab.click("Show me")
+  tab.press("enter")
+  expect runs_listed(tab) == ["IGHT"] and tab.count(css(".speech")) == 0
+  invent(tab, "GHT")
+  tab.click("Ask an older pupil")
+  expect tab.texts(css(".speech")) == ["“GHT isn’t earning its place. Flatten it.”"]
+  tab.click("Lesson 2: The counting house")
+  expect tab.count(css(".speech")) == 0
+}
+
+test "a sign that saves marks can still be in the way" {
+  tab = open_tab("/?lesson=6")
+
+  // OW saves three marks here, but none of the teacher's other signs saves any while it stays.
+  invent(tab, "ER IVER LLOW LOVER OW SWALLOW")
+  tab.click("Ask an older pupil")
+  expect tab.has_text(css(".speech"), "OW saves a little, but it’s in the way")
+}
