@@ -1,4 +1,4 @@
-import ./lessons { lessons }
+import ./lessons { curriculum }
 
 fn list_of(runs: [Str]) -> SignList {
   var list = SignList()
@@ -6,10 +6,10 @@ fn list_of(runs: [Str]) -> SignList {
   list
 }
 
-expect advise(lessons[0], list_of([])) == :invent("IGHT")
-expect advise(lessons[0], list_of(["GHT"])) == :invent("ING")
-expect advise(lessons[0], list_of(["GHT", "IGHT"])) == :flatten("GHT")
-expect advise(lessons[0], list_of(["ING", "OUND", "IGHT", "RING"])) == :nothing_to_add
+expect advise(curriculum[0], list_of([])) == :invent("IGHT")
+expect advise(curriculum[0], list_of(["GHT"])) == :invent("ING")
+expect advise(curriculum[0], list_of(["GHT", "IGHT"])) == :flatten("GHT")
+expect advise(curriculum[0], list_of(["ING", "OUND", "IGHT", "RING"])) == :nothing_to_add
 
 // Each pick is a word, a place in it and a length.
 test "following the advice leads to the gold seal from any signs" (
@@ -17,7 +17,7 @@ test "following the advice leads to the gold seal from any signs" (
   picks: List<(u8, u8, u8)>,
 ) {
   set_time_limit(120s)
-  lesson = lessons[Int(number) % lessons.size]
+  lesson = curriculum[Int(number) % curriculum.size]
   var list = SignList()
   for (line, from, length) in picks {
     word = lesson.words[Int(line) % 20]

@@ -33,7 +33,10 @@ fn put_in_words(said: Advice) -> Text {
   match said {
     :invent(run) => {
       examples = game.lesson.words.filter(word => word.contains(run))
-      "Look for {run.size} letters that {examples[..min(2, examples.size)].join(" and ")} share."
+      match examples {
+        [first, second, ..] => "Look for {run.size} letters that {first} and {second} share."
+        else => "Look for {run.size} letters that keep coming back in {examples.join("")}."
+      }
     }
     :flatten(run) if appraisal.worth(game.lesson.words, game.list, run) > 0 =>
       "{run} saves a little, but it’s in the way of something better. Flatten it."

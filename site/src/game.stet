@@ -2,19 +2,27 @@
 import router
 import storage
 import extra/undo { History }
-import ./lessons { Lesson, lessons }
+import ./homework { Problem }
+import ./lessons { Lesson, curriculum }
 import ./marks { Mark }
 import ./satchel { Satchel }
 import ./shapes { Shape }
 import ./signs { Sign, SignList }
 import ./tablet { Tablet }
 
+data Opened { lesson: Lesson, problem: Problem? = none }
+
 // Each lesson has its own history. It's forgotten when another tab saves, so that Undo can't erase
 // what was done there.
 var histories = Map<Text, History<SignList>>()
 live saved = storage.slot("satchel", Satchel {}, on.outside_change: @histories.clear())
 
-pub live lesson = lessons.first_where(known => known.id == router.query("lesson")) else lessons[0]
+// The address says which lesson is open, so that Back works and homework can be sent as a link.
+live opened = open(router.query("lesson"), router.query("words"))
+
+pub live lesson = @opened.lesson
+pub live broken_link = @opened.problem
+pub live latest_homework = @saved.value.latest_homework
 pub live list = @saved.value.work_on(@lesson.id).list
 pub live tablet = Tablet(@lesson.words, @list.runs())
 pub live space = @tablet.space()
@@ -22,6 +30,15 @@ pub live grade = @lesson.grade(@space)
 pub live best = best_of(@lesson)
 pub live can_undo = @histories.get(@lesson.id)?.can_undo() else false
 pub live can_redo = @histories.get(@lesson.id)?.can_redo() else false
+
+fn open(id: Text?, words: Text?) -> Opened {
+  numbered = curriculum.first_where(known => known.id == id) else curriculum[0]
+  text = words else return Opened { lesson: numbered }
+  own = homework.set_lesson(text) catch problem { return Opened { lesson: numbered, problem } }
+  Opened { lesson: own }
+}
+
+pub fn remember_homework(id: Text) { @saved.change(it => it.latest_homework = copy id) }
 
 pub fn best_of(shelved: Lesson) -> Int? { @saved.value.work_on(shelved.id).best }
 

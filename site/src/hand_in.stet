@@ -1,11 +1,11 @@
 // Handing in a tablet that fits, for the teacher to read back.
 import widgets/dialog { Dialog }
 import ./game
-import ./lessons { lessons }
+import ./lessons { curriculum }
 import ./marks_view { MarksView }
 import ./seal { Seal }
 
-live next_lesson = lessons.get((lessons.find(game.lesson) else lessons.size) + 1)
+live next_lesson = curriculum.get((curriculum.find(game.lesson) else curriculum.size) + 1)
 
 // This stands where the marks used to spill, so it's only drawn while the lesson fits.
 pub view HandIn() {

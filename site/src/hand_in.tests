@@ -48,7 +48,7 @@ test "a shorter tablet earns the gold seal, which flattening doesn't take away" 
 test "every lesson can be played to its gold seal, and the last leads nowhere" {
   set_time_limit(120s)
   tab = open_tab("/")
-  for lesson in lessons {
+  for lesson in curriculum {
     invent(tab, lesson.answer.reversed().join(" "))
     tab.click("Hand it in")
     expect tab.texts(css(".read")) == lesson.words

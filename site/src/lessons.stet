@@ -25,9 +25,9 @@ pub fn Lesson.grade(self, space: Int) -> Grade {
   if space > @teachers_space() { :fits } else { :masterly }
 }
 
-fn listed(text: Str) -> List<Text> { text.words().list().map(word => Text(word)) }
+pub fn listed(text: Str) -> List<Text> { text.words().list().map(word => Text(word)) }
 
-pub const lessons: List<Lesson> = [
+pub const curriculum: List<Lesson> = [
   Lesson {
     id: "1",
     title: "Night and morning",

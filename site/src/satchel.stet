@@ -6,8 +6,9 @@ import ./signs { SignList }
 pub data Work { list: SignList = SignList(), best: Int? = none }
 pub Work is Json
 
-// The work on each lesson, by the lesson's id.
-pub data Satchel { work: Map<Text, Work> = Map() }
+// `work` is kept by the lesson's id, and `latest_homework` is the id of the last one that was set
+// here.
+pub data Satchel { work: Map<Text, Work> = Map(), latest_homework: Text = "" }
 pub Satchel is Json
 
 pub fn Satchel.work_on(self, id: Str) -> Work { @work.get(id) else Work {} }

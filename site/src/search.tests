@@ -1,12 +1,12 @@
 import ./appraisal
-import ./lessons { lessons }
+import ./lessons { curriculum }
 
 test "it finds the answer to the first lesson" {
-  expect good_signs(lessons[0].words).runs().sorted() == ["IGHT", "ING", "OUND", "RING"]
+  expect good_signs(curriculum[0].words).runs().sorted() == ["IGHT", "ING", "OUND", "RING"]
 }
 
 test "it never beats a school lesson's answer, and keeps no idle sign" {
-  lesson = lessons[each(0..7)]
+  lesson = curriculum[each(0..7)]
   list = good_signs(lesson.words)
   expect lesson.teachers_space()
     <= Tablet(lesson.words, list.runs()).space()

@@ -4,7 +4,7 @@
   margin-left: auto;
 }
 
-a {
+.shelved {
   position: relative;
   display: grid;
   place-items: center;
@@ -20,11 +20,11 @@ a {
   transition: translate 0.15s;
 }
 
-a:hover {
+.shelved:hover {
   translate: 0 -2px;
 }
 
-a[aria-current]::before {
+.shelved[aria-current]::before {
   content: "";
   position: absolute;
   inset: auto 0 -0.5rem;
@@ -33,7 +33,7 @@ a[aria-current]::before {
   background: var(--gold);
 }
 
-a :global(.seal) {
+.shelved :global(.seal) {
   --seal-size: 1.1rem;
   position: absolute;
   inset: -0.35rem -0.35rem auto auto;

@@ -1,12 +1,26 @@
 // A row of little tablets, one for each lesson.
+import icons { Icon }
 import ./game
-import ./lessons { Lesson, lessons }
+import ./homework_form { HomeworkForm }
+import ./lessons { Lesson, curriculum }
 import ./seal { Seal }
 
 pub view Shelf() {
+  var is_setting = game.broken_link is not none
+
   <nav class="shelf" aria-label="Lessons">
-    for lesson in lessons { <ShelvedLesson lesson={lesson}/> }
+    for lesson in curriculum { <ShelvedLesson lesson={lesson}/> }
+    <button
+      class="plain shelved"
+      aria-label="Set your own homework"
+      data-tip="Set your own homework"
+      aria-current={if curriculum.has(game.lesson) { none } else { "page" }}
+      on.click={@is_setting = true}
+    >
+      <Icon name={icons.plus}/>
+    </button>
   </nav>
+  if @is_setting { <HomeworkForm on.close={@is_setting = false}/> }
 }
 
 view ShelvedLesson(lesson: Lesson) {
@@ -16,6 +30,7 @@ view ShelvedLesson(lesson: Lesson) {
 
   <a
     href="?lesson={lesson.id}"
+    class="shelved"
     class.fired={@best is not none}
     aria-label={@label}
     data-tip={@label}

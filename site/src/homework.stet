@@ -1,0 +1,64 @@
+// A lesson made from someone's own words.
+import ./lessons { Lesson }
+import ./search
+import ./signs { longest_word }
+import ./tablet { Tablet }
+
+pub const words_a_lesson = 20
+
+pub type Problem =
+  | not_a_word(Text)
+  | too_long(Text)
+  | repeated(Text)
+  | wrong_count(Int)
+  | nothing_in_common
+
+// Words may have spaces, commas or new lines between them.
+pub fn split(text: Str) -> List<Text> { lessons.listed(text.replace(",", " ")) }
+
+fn read_words(text: Str) -> List<Text> {
+  var words = List<Text>()
+  for typed in split(text) {
+    word = typed.upper_ascii()
+    if not word.bytes.all(c => c is 'A'..='Z') { fail Problem.not_a_word(typed) }
+    if word.size > longest_word { fail Problem.too_long(word) }
+    if words.has(word) { fail Problem.repeated(word) }
+    words.push(word)
+  }
+
+  if words.size != words_a_lesson { fail Problem.wrong_count(words.size) }
+  words
+}
+
+// The teacher tries the words first, and then cuts the clay a little larger than that took.
+pub fn set_lesson(text: Str) -> Lesson {
+  // The lesson doesn't fit as it's set, and there are signs with which it does.
+  claim if succeeds {
+    result.teachers_space() <= result.capacity < result.letter_count()
+  }
+
+  words = read_words(text)
+  answer = search.good_signs(words).runs()
+  space = Tablet(words, answer).space()
+  saving = words.sum(word => word.size) - space
+  if saving <= 0 { fail Problem.nothing_in_common }
+  Lesson {
+    id: words.join(","),
+    title: "Homework of your own",
+    remark: "Send this page’s address to a friend, and they’ll get the same words and the same clay.",
+    words,
+    capacity: space + saving / 8,
+    answer,
+  }
+}
+
+pub fn Problem.explain(self) -> Text {
+  match self {
+    :not_a_word(typed) =>
+      "“{typed.first_bytes(30)}” has something in it besides the letters A to Z."
+    :too_long(word) => "{word.first_bytes(30)} has more than {longest_word} letters."
+    :repeated(word) => "{word} is there twice."
+    :wrong_count(count) => "A lesson has {words_a_lesson} words, and this has {count}."
+    :nothing_in_common => "No sign would save anything. Try words that have more in common."
+  }
+}

@@ -1,0 +1,31 @@
+import ./lessons { curriculum }
+
+const nineteen = "a b c d e f g h i j k l m n o p q r s"
+
+expect read_words("{nineteen},\r\n\tTee,").last() == "TEE"
+expect read_words("") fails Problem.wrong_count(0)
+expect read_words(nineteen) fails Problem.wrong_count(19)
+expect read_words("{nineteen} t u") fails Problem.wrong_count(21)
+expect read_words("{nineteen} A") fails Problem.repeated("A")
+expect read_words("{nineteen} don't") fails Problem.not_a_word("don't")
+expect read_words("{nineteen} characteristics") fails Problem.too_long("CHARACTERISTICS")
+expect set_lesson("{nineteen} characteristic") fails Problem.nothing_in_common
+
+test "the clay has an eighth of the teacher's saving to spare" {
+  lesson = set_lesson(curriculum[0].words.join(" "))
+  expect (lesson.letter_count(), lesson.teachers_space(), lesson.capacity) == (106, 67, 71)
+  expect set_lesson(lesson.id) == lesson
+}
+
+test "the longest words, with the most in common, can be set" {
+  words = List.filled_by(
+    20,
+    n => (n * 797 + 13).hex(4).bytes
+        .map(c => ["ABAB", "BAA", "BBAB"][Int(c) % 3])
+        .join("")
+        .first_bytes(13)
+      + "{Char(u8(65 + n))}",
+  )
+  lesson = set_lesson(words.join(" "))
+  expect lesson.letter_count() > 260 and lesson.answer.size <= 12
+}

@@ -1,0 +1,50 @@
+// A dialog in which to set a lesson of one's own.
+import router
+import widgets/dialog { Dialog }
+import ./game
+import ./homework { Problem, words_a_lesson }
+
+pub view HomeworkForm(on.close) {
+  var text = (router.query("words") else game.latest_homework).replace(",", " ")
+  var problem: Problem? = game.broken_link
+
+  fn set() {
+    lesson = homework.set_lesson(@text) catch found {
+      @problem = found
+      return
+    }
+
+    game.remember_homework(lesson.id)
+    router.push("?words={lesson.id}")
+    on.close()
+  }
+
+  <Dialog aria-labelledby="homework-title" on.close={on.close()}>
+    <form on.submit={set()}>
+      <h2 id="homework-title">"Set your own homework"</h2>
+      <p class="aside">
+        "Any {words_a_lesson} words will do, but rhymes and families make the best puzzles. The teacher will try them first, and cut the clay to suit."
+      </p>
+      <textarea
+        aria-label="Your words"
+        rows="5"
+        spellcheck="false"
+        autofocus
+        value={@text}
+        on.input={
+          @text = value
+          @problem = none
+        }
+      ></textarea>
+      if @problem is some(problem) {
+        <p class="aside bad" role="alert">{problem.explain()}</p>
+      } else {
+        <p class="aside">"{homework.split(@text).size} of {words_a_lesson} words"</p>
+      }
+      <footer>
+        <button type="button" on.click={on.close()}>"Cancel"</button>
+        <button class="primary">"Cut the clay"</button>
+      </footer>
+    </form>
+  </Dialog>
+}

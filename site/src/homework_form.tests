@@ -1,0 +1,58 @@
+import test_tabs { css, open_tab, role }
+import ./play { invent, marks_drawn }
+
+with test_tabs
+
+// These have 81 letters. The only sign worth having is TEEN, which saves 7 * 3 - 5 of them.
+const teens = "thirteen fourteen fifteen sixteen seventeen eighteen nineteen a b c d e f g h i j k l mnopqrstuvwxyz"
+
+test "homework can be set, played, and sent to a friend" {
+  tab = open_tab("/")
+  tab.click("Set your own homework")
+  tab.type("Your words", teens)
+  expect tab.is_visible("20 of 20 words")
+  tab.click("Cut the clay")
+  expect tab.texts(css(".count")) == ["81 marks, and room for 67. 14 too many"]
+  invent(tab, "TEEN")
+  tab.click("Hand it in")
+  expect tab.texts(css(".read")).join(" ") == teens.upper_ascii()
+    and not tab.is_visible("Next lesson")
+  friend = open_tab(tab.address(), browser: "friend")
+  expect friend.texts(css(".count")) == ["81 marks, and room for 67. 14 too many"]
+}
+
+test "the latest homework is offered again, and still has its signs" {
+  tab = open_tab("/")
+  tab.click("Set your own homework")
+  tab.type("Your words", teens)
+  tab.click("Cut the clay")
+  invent(tab, "TEEN")
+  tab.visit("/?lesson=3")
+  tab.click("Set your own homework")
+  tab.click("Cut the clay")
+  expect marks_drawn(tab) == 65
+}
+
+test "a mistake is explained, and what was typed is kept" {
+  tab = open_tab("/")
+  tab.click("Set your own homework")
+  tab.type("Your words", "ring, sing")
+  tab.click("Cut the clay")
+  expect tab.texts(role(:alert)) == ["A lesson has 20 words, and this has 2."]
+  expect tab.value("Your words") == "ring, sing"
+  tab.click("Cancel")
+  expect marks_drawn(tab) == 106
+}
+
+test "a link that was cut short opens the form, to be mended" {
+  tab = open_tab("/?words=RING,SING,WI")
+  expect tab.value("Your words") == "RING SING WI"
+  expect tab.texts(role(:alert)) == ["A lesson has 20 words, and this has 3."]
+}
+
+test "a hint can point at a run that repeats within one word" {
+  tab = open_tab("/?words=a,b,c,d,e,f,g,h,i,j,k,l,m,n,o,p,q,r,s,chachachacha")
+  tab.click("Ask an older pupil")
+  expect tab.texts(css(".speech"))
+    == ["“Look for 3 letters that keep coming back in CHACHACHACHA.”"]
+}
