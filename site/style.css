@@ -47,10 +47,20 @@ h1, h2, h3 {
   display: flex;
   flex-wrap: wrap;
   align-items: center;
-  gap: 0.5rem 1.5rem;
-  padding-block: 0.9rem;
-  margin-bottom: 1.1rem;
+  gap: 0.6rem 1rem;
+  padding-block: 0.7rem;
+  margin-bottom: 1rem;
   border-bottom: 1px solid var(--line);
+}
+
+.masthead hgroup {
+  flex: 1;
+  min-width: 0;
+}
+
+.masthead p {
+  margin: 0;
+  color: var(--faint);
 }
 
 .masthead h1 {

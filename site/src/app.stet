@@ -3,6 +3,7 @@ import widgets/tooltips { Tooltips }
 import ./big_brother { BigBrother }
 import ./game
 import ./gauge { Gauge }
+import ./help { Help }
 import ./lesson_view { LessonView }
 import ./shelf { Shelf }
 import ./sign_list_view { SignListView }
@@ -32,8 +33,14 @@ fn hear_key(event: KeyEvent) {
 view Page() {
   <div class="school dark" on.keydown={hear_key(event)}>
     <header class="masthead">
-      <h1>"The Schoolboy’s Sign List"</h1>
+      <hgroup>
+        <h1>"The Schoolboy’s Sign List"</h1>
+        <p>
+          "More homework than clay. Invent signs for runs of letters until all twenty words fit."
+        </p>
+      </hgroup>
       <Shelf/>
+      <Help/>
     </header>
     <main class="desk">
       <LessonView/>

@@ -8,3 +8,11 @@ test "the first lesson starts in plain letters, and spills off the clay" {
   expect tab.count(css(".cell")) == 106 and tab.count(css(".divider")) == 20
   expect tab.texts(css(".spilled")).join("") == "INGSTRINGWINGROUNDSOUNDGROUNDHOUND"
 }
+
+test "the help's example shows a sign paying for itself" {
+  tab = open_tab("/")
+  tab.click("How to play")
+  expect tab.texts(css(".example small")) == ["18 marks", "14 marks"]
+  tab.click("To work")
+  expect tab.count(css("dialog")) == 0
+}
