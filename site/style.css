@@ -58,7 +58,7 @@ h1, h2, h3 {
   min-width: 0;
 }
 
-.masthead p {
+.masthead hgroup p {
   margin: 0;
   color: var(--faint);
 }
@@ -97,10 +97,15 @@ h1, h2, h3 {
   --clay: #d9905f;
 }
 
+.lesson-side, .bench {
+  grid-area: lesson;
+  display: grid;
+  grid-template-columns: 100%;
+  gap: 1rem;
+}
+
 .bench {
   grid-area: bench;
-  display: grid;
-  gap: 1rem;
 }
 
 .panel {
@@ -139,6 +144,52 @@ dialog footer {
 
 .bad {
   color: var(--spilled);
+}
+
+@media (width < 68rem) {
+  .desk {
+    grid-template: "tablet bench" auto "lesson bench" 1fr / minmax(0, 1.4fr) minmax(18rem, 1fr);
+  }
+
+  .bench {
+    position: sticky;
+    top: 0.5rem;
+  }
+}
+
+/* On a phone everything is in one column, and the stylus stays at the foot of the screen. */
+@media (width < 46rem) {
+  .school {
+    padding: 0 0.6rem;
+  }
+
+  .masthead {
+    column-gap: 0.25rem;
+    padding-bottom: 0.9rem;
+  }
+
+  .masthead hgroup {
+    flex-basis: 100%;
+  }
+
+  .desk {
+    display: flex;
+    flex-direction: column;
+    align-items: stretch;
+    gap: 0.75rem;
+  }
+
+  .tablet-side {
+    order: -1;
+  }
+
+  .bench {
+    display: contents;
+  }
+
+  html {
+    scroll-padding-bottom: 7rem;
+  }
 }
 
 @media (prefers-reduced-motion: reduce) {

@@ -43,7 +43,10 @@ view Page() {
       <Help/>
     </header>
     <main class="desk">
-      <LessonView/>
+      <div class="lesson-side">
+        <LessonView/>
+        <BigBrother/>
+      </div>
       <section class="tablet-side" aria-label="Your tablet">
         <Gauge/>
         <TabletView/>
@@ -51,7 +54,6 @@ view Page() {
       <div class="bench">
         <StylusView/>
         <SignListView/>
-        <BigBrother/>
       </div>
     </main>
     <Tooltips/>

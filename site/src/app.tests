@@ -1,4 +1,5 @@
 import test_tabs { css, open_tab }
+import ./play
 
 with test_tabs
 
@@ -15,4 +16,21 @@ test "the help's example shows a sign paying for itself" {
   expect tab.texts(css(".example small")) == ["18 marks", "14 marks"]
   tab.click("To work")
   expect tab.count(css("dialog")) == 0
+}
+
+test "the page fits a phone, where the stylus stays in reach" {
+  tab = open_tab("/?lesson=5")
+  tab.resize(360, 740)
+  play.invent(tab, "ING UNDERSTANDING")
+  expect not tab.overflows_horizontally(css("html"))
+    and not tab.overflows_horizontally(css(".lesson"))
+  button = tab.bounding_box("Invent")
+  expect button.y + button.height <= 740.0
+}
+
+test "random play breaks nothing" {
+  set_time_limit(120s)
+  tab = open_tab("/")
+  play.invent(tab, "ING RING IGHT OUND")
+  tab.run_random_steps(150)
 }

@@ -31,7 +31,7 @@ pub view Gauge() {
     <p class="legend">
       <span class="key definitions">"Definitions {game.tablet.definition_space()}"</span>
       <span class="key words">"Words {game.tablet.word_space()}"</span>
-      <span class="teacher">"The teacher needs only {game.lesson.teachers_space()}"</span>
+      <span class="teacher">"Teacher’s best {game.lesson.teachers_space()}"</span>
     </p>
   </div>
 }

@@ -7,8 +7,7 @@ test "the gauge counts the definitions, and agrees with the marks that spill" {
   tab = open_tab("/")
   invent(tab, "IGHT ING")
   expect tab.texts(css(".count")) == ["75 marks, and room for 72. 3 too many"]
-  expect tab.texts(css(".legend span"))
-    == ["Definitions 9", "Words 66", "The teacher needs only 67"]
+  expect tab.texts(css(".legend span")) == ["Definitions 9", "Words 66", "Teacher’s best 67"]
   expect tab.count(css(".spilled")) == 3
   invent(tab, "OUND")
   expect tab.texts(css(".count strong")) == ["It fits, with 4 to spare"]

@@ -9,7 +9,7 @@
 }
 
 .wedge {
-  fill: #26150a;
+  fill: var(--wedge, #26150a);
 }
 
 .facet {

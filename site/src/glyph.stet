@@ -50,7 +50,7 @@ fn placement(wedge: Wedge) -> Text {
 }
 
 fn outline(wedge: Wedge) -> Text {
-  if wedge.head == wedge.tail { return "M-7 0L8 -11Q4 -4 4 0Q4 4 8 11Z" }
+  if wedge.head == wedge.tail { return "M-7 0L7 -9Q3.5 -3 3.5 0Q3.5 3 7 9Z" }
   (across, down) = reach(wedge)
   "M-4 -6.5Q1 -2.4 9 -1.7L{across.hypot(down) + 4.0} 0L9 1.7Q1 2.4 -4 6.5Q-2 0 -4 -6.5Z"
 }
@@ -58,7 +58,7 @@ fn outline(wedge: Wedge) -> Text {
 // The wall of the hollow that catches the light.
 fn facet(wedge: Wedge) -> Text {
   if wedge.head == wedge.tail {
-    "M-4.5 0.6L2 0.6L5.5 8Z"
+    "M-4.5 0.6L2 0.6L4.5 6.5Z"
   } else {
     "M-2.6 4.6L0.6 0.2L8 0.8Q1 1.6 -2.6 4.6Z"
   }

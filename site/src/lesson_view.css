@@ -1,5 +1,4 @@
 .lesson {
-  grid-area: lesson;
   container-type: inline-size;
 }
 
@@ -10,7 +9,7 @@
 
 /* The letters are sized so that two columns hold the longest words. */
 .words {
-  --letter-width: min(1.4rem, 94cqw / var(--letters-across));
+  --letter-width: min(1.2rem, 94cqw / var(--letters-across));
   display: grid;
   grid-template-rows: repeat(10, auto);
   grid-auto-flow: column;
@@ -28,7 +27,7 @@ li {
   display: block;
   white-space: nowrap;
   width: max-content;
-  font: calc(var(--letter-width) * 1.08) / 2.15rem var(--font-heading);
+  font: calc(var(--letter-width) * 0.75 + 0.45rem) / 2.05rem ui-monospace, Menlo, Consolas, "Liberation Mono", monospace;
   cursor: cell;
   user-select: none;
   touch-action: pan-y pinch-zoom;

@@ -38,3 +38,17 @@
   position: absolute;
   inset: -0.35rem -0.35rem auto auto;
 }
+
+@media (width < 46rem) {
+  .shelf {
+    flex: 1;
+    gap: 0.3rem;
+  }
+
+  .shelved {
+    flex: 1;
+    width: 0;
+    min-width: 0;
+    max-width: 2.5rem;
+  }
+}

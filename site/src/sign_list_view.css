@@ -17,6 +17,15 @@ h2 {
   padding-bottom: 0.4rem;
 }
 
+.uncut {
+  --wedge: var(--clay);
+  display: grid;
+  grid-template-columns: repeat(6, minmax(0, 3rem));
+  gap: 0.4rem;
+  margin-block: 0.3rem 0.6rem;
+  opacity: 0.55;
+}
+
 ul {
   margin: 0;
   padding: 0;

@@ -3,9 +3,10 @@ import icons { Icon }
 import ./appraisal
 import ./cutter { Cutter }
 import ./game
-import ./glyph { Glyph }
+import ./glyph { Glyph, Wedges, glyph_size }
 import ./marks { Mark }
 import ./marks_view { MarksView }
+import ./shapes
 import ./signs { Sign }
 import ./stylus
 
@@ -40,6 +41,11 @@ pub view SignListView() {
       </button>
     </header>
     if game.list.signs.is_empty() {
+      <div class="uncut" aria-hidden="true">
+        for order, shape in shapes.stock[..6] key order {
+          <svg viewBox="0 0 {glyph_size} {glyph_size}"><Wedges shape={shape}/></svg>
+        }
+      </div>
       <p class="aside">
         "None yet. A sign takes one mark wherever it’s used, but first it has to be defined at the top of the tablet."
       </p>

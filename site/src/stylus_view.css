@@ -53,6 +53,7 @@ h2 label {
 .account :is(dt, dd) {
   margin: 0;
   color: var(--faint);
+  font-size: inherit;
   font-variant-numeric: tabular-nums;
 }
 
@@ -61,4 +62,43 @@ h2 label {
   padding-top: 0.25rem;
   border-top: 1px solid var(--line);
   font-weight: 600;
+}
+
+@media (width < 46rem) {
+  .stylus {
+    order: 1;
+    position: sticky;
+    bottom: 0;
+    z-index: 2;
+    gap: 0.35rem;
+    margin-inline: -0.6rem;
+    padding: 0.6rem 0.75rem 0.3rem;
+    border-width: 1px 0 0;
+    border-radius: 0;
+    box-shadow: 0 -0.5rem 1rem rgb(0 0 0 / 0.35);
+  }
+
+  h2 {
+    position: absolute;
+    clip-path: inset(50%);
+  }
+
+  .forecast {
+    min-height: 2.9rem;
+  }
+
+  .account, .account div {
+    display: flex;
+    gap: 0.5rem;
+  }
+
+  .account {
+    column-gap: 1.25rem;
+  }
+
+  .verdict {
+    margin: 0;
+    padding: 0;
+    border: 0;
+  }
 }

@@ -12,8 +12,8 @@ const sign_size = 36.0
 
 live cells = layout.cells_of(game.tablet)
 
-// There's always room for the plain letters, so the page doesn't jump as the lesson shrinks.
-live height = layout.height(max(game.space, game.lesson.letter_count()))
+// Two rows are kept free below the clay, for the button that hands it in.
+live height = layout.height(max(game.space, game.lesson.capacity + 2 * layout.columns))
 
 pub view TabletView() {
   <div class="tablet" class.fired={game.best == game.space}>
