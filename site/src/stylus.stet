@@ -4,7 +4,7 @@ import ./appraisal
 import ./game
 import ./runs { Span }
 
-data Drag { start: Span, earlier_draft: Text }
+data Drag { start: Span, end: Span, earlier_draft: Text }
 
 pub var draft = ""
 var drag: Drag? = none
@@ -51,21 +51,25 @@ pub fn offer(run: Str) {
 pub fn point_at(run: Text?) { @pointed_at = run }
 
 pub fn press(mark: Span) {
-  start = match @first_tap {
-    some(tapped) if tapped.text == mark.text => tapped
-    else => mark
+  @drag = Drag { start: mark, end: mark, earlier_draft: @draft }
+  if @first_tap != mark and @first_tap?.reaching(mark) is some(picked) {
+    @draft = picked.letters()
+    @first_tap = none
+  } else {
+    @draft = mark.letters()
+    @first_tap = mark
   }
-
-  @drag = Drag { start, earlier_draft: @draft }
-  @first_tap = if start == mark { some(mark) } else { none }
-  slide_to(mark)
 }
 
+// Once the pointer leaves the mark that it pressed, that's a drag, and any earlier tap is
+// forgotten.
 pub fn slide_to(mark: Span) {
-  start = @drag?.start else return
-  picked = start.reaching(mark) else return
+  held = @drag else return
+  if mark == held.end { return }
+  picked = held.start.reaching(mark) else return
+  @drag = Drag { ..held, end: mark }
   @draft = picked.letters()
-  if mark != start { @first_tap = none }
+  @first_tap = none
 }
 
 pub fn lift() {

@@ -51,6 +51,16 @@ test "a click on each end picks a run, and a click in another word starts again"
   expect draft_of(tab) == "" and tab.count(css(".lit")) == 0
 }
 
+test "a drag starts afresh, even in a word where a letter was clicked" {
+  tab = open_tab("/")
+  click_letter(tab, "NIGHT", 0)
+  point_at_letter(tab, "NIGHT", 1)
+  tab.pointer_down()
+  point_at_letter(tab, "NIGHT", 4)
+  tab.pointer_up()
+  expect draft_of(tab) == "IGHT"
+}
+
 test "a drag on the tablet takes in whole signs, and stays in its word" {
   tab = open_tab("/")
   tab.set_reduced_motion(true)
