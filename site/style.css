@@ -157,7 +157,7 @@ dialog footer {
   }
 }
 
-/* On a phone everything is in one column, and the stylus stays at the foot of the screen. */
+/* On a phone everything is in one column, and the gauge and the stylus stay on the screen. */
 @media (width < 46rem) {
   .school {
     padding: 0 0.6rem;
@@ -179,16 +179,12 @@ dialog footer {
     gap: 0.75rem;
   }
 
-  .tablet-side {
-    order: -1;
-  }
-
-  .bench {
+  .tablet-side, .bench {
     display: contents;
   }
 
-  html {
-    scroll-padding-bottom: 7rem;
+  .tablet-side > * {
+    order: -1;
   }
 }
 

@@ -28,6 +28,17 @@ test "the page fits a phone, where the stylus stays in reach" {
   expect button.y + button.height <= 740.0
 }
 
+test "on a phone, inventing doesn't scroll the tablet away, and the verdict is in view" {
+  tab = open_tab("/")
+  tab.resize(360, 740)
+  top = tab.bounding_box(css(".tablet")).y
+  play.invent(tab, "ING IGHT OUND")
+  expect tab.bounding_box(css(".tablet")).y == top
+  tab.click("Hand it in")
+  verdict = tab.bounding_box(css(".outcome"))
+  expect verdict.y + verdict.height <= 740.0
+}
+
 test "random play breaks nothing" {
   set_time_limit(120s)
   tab = open_tab("/")

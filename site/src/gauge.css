@@ -65,3 +65,23 @@ rect {
 .teacher {
   margin-left: auto;
 }
+
+@media (width < 46rem) {
+  .gauge {
+    position: sticky;
+    top: 0;
+    z-index: 2;
+    margin: -1rem -0.6rem 0;
+    padding: 0.5rem 0.9rem 0.35rem;
+    border-bottom: 1px solid var(--line);
+    background: var(--panel);
+  }
+
+  .count {
+    font-size: 1rem;
+  }
+
+  .count b {
+    font-size: 1.4rem;
+  }
+}

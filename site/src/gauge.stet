@@ -44,5 +44,5 @@ fn along(marks: Int) -> Text { "{(100.0 * F64(marks) / F64(@full_scale)).to_fixe
 
 fn describe_room(spare: Int) -> Text {
   if spare < 0 { return "{-spare} too many" }
-  if spare == 0 { "It fits exactly" } else { "It fits, with {spare} to spare" }
+  if spare == 0 { "It fits exactly" } else { "It fits, {spare} to spare" }
 }

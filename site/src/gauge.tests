@@ -10,7 +10,7 @@ test "the gauge counts the definitions, and agrees with the marks that spill" {
   expect tab.texts(css(".legend span")) == ["Definitions 9", "Words 66", "Teacher’s best 67"]
   expect tab.count(css(".spilled")) == 3
   invent(tab, "OUND")
-  expect tab.texts(css(".count strong")) == ["It fits, with 4 to spare"]
+  expect tab.texts(css(".count strong")) == ["It fits, 4 to spare"]
   invent(tab, "XYZ")
   expect tab.texts(css(".count strong")) == ["It fits exactly"] and tab.count(css(".spilled")) == 0
 }

@@ -24,13 +24,14 @@ p {
 .reading {
   width: min(40rem, 100vw - 1.5rem);
   max-width: none;
+  padding-bottom: 0;
 }
 
 ol {
   --glyph-size: 1.35rem;
   columns: 16rem;
   column-gap: 2rem;
-  margin: 1rem 0;
+  margin: 1rem 0 0.25rem;
   padding: 0;
   list-style: none;
   font: 1rem var(--font-heading);
@@ -58,6 +59,14 @@ li {
   font-weight: 700;
   letter-spacing: 0.04em;
   animation: appear 0.35s calc(0.2s + var(--line-number) * 70ms) backwards;
+}
+
+/* This stays in view while a small screen scrolls through the words. */
+.outcome {
+  position: sticky;
+  bottom: 0;
+  padding-block: 0.75rem 1.25rem;
+  background: var(--panel);
 }
 
 .judgment {

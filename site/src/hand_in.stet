@@ -42,17 +42,19 @@ view Reading(on.close) {
         </li>
       }
     </ol>
-    <div class="judgment">
-      <Seal grade={game.grade}/>
-      <p>
-        <b>"{game.lesson.letter_count()} letters in {game.space} marks, and not one lost. "</b>
-        {praise(game.space - game.lesson.teachers_space())}
-      </p>
+    <div class="outcome">
+      <div class="judgment">
+        <Seal grade={game.grade}/>
+        <p>
+          <b>"{game.lesson.letter_count()} letters in {game.space} marks, and not one lost. "</b>
+          {praise(game.space - game.lesson.teachers_space())}
+        </p>
+      </div>
+      <footer>
+        <button on.click={on.close()}>"Back to the tablet"</button>
+        <NextLesson/>
+      </footer>
     </div>
-    <footer>
-      <button on.click={on.close()}>"Back to the tablet"</button>
-      <NextLesson/>
-    </footer>
   </Dialog>
 }
 

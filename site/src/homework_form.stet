@@ -23,7 +23,7 @@ pub view HomeworkForm(on.close) {
     <form on.submit={set()}>
       <h2 id="homework-title">"Set your own homework"</h2>
       <p class="aside">
-        "Any {words_a_lesson} words will do, but rhymes and families make the best puzzles. The teacher will try them first, and cut the clay to suit."
+        "Write {words_a_lesson} words. Rhymes and families make the best puzzles. The teacher will try them first, and cut the clay to suit."
       </p>
       <textarea
         aria-label="Your words"
