@@ -8,6 +8,7 @@ data Step { mark: Mark, next: Size, marks_left: Size }
 pub fn spell(word: [u8], runs: [Text]) -> List<Mark> {
   claim spells(result, word, runs)
   claim is_fewest(result.size, word, runs)
+  claim terminates
 
   // However poor the signs are, they never make a word longer than it is in plain letters.
   claim result.size <= word.size
