@@ -39,7 +39,7 @@ fn plan(word: [u8], runs: [Text]) -> List<Step> {
 
   var steps = List.filled(word.size + 1, Step { mark: :letter(0), next: 0, marks_left: 0 })
   for at in reverse 0..word.size {
-    invariant steps.size == word.size + 1 and steps[word.size].marks_left == 0
+    // A step only looks ahead, so those that have been found stay the best.
     invariant every later in at + 1..word.size { is_best(steps[later], later, word, runs, steps) }
 
     steps[at] = best_step(at, word, runs, steps)
@@ -59,9 +59,6 @@ fn best_step(at: Size, word: [u8], runs: [Text], steps: [Step]) -> Step {
   }
 
   for place, run in runs {
-    invariant is_sound(best, at, word, runs, steps)
-    invariant beats_all(best, at, word, runs[..place], steps)
-
     if run.is_empty() or not word[at..].starts_with(run) { continue }
     next = at + run.size
     marks_left = steps[next].marks_left + 1

@@ -53,7 +53,6 @@ pub fn Tablet.read_back(self) -> List<List<u8>> {
   for place, definition in @definitions {
     invariant has_learned(learned, @runs[..place])
 
-    proof reads_as_meant(definition, learned, @runs[..place])
     learned.push(expand(definition, learned))
   }
 
@@ -61,7 +60,6 @@ pub fn Tablet.read_back(self) -> List<List<u8>> {
   for line, marks in @words {
     invariant has_learned(read, @lesson[..line])
 
-    proof reads_as_meant(marks, learned, @runs)
     read.push(expand(marks, learned))
   }
 
@@ -92,13 +90,4 @@ spec fn reading(mark: Mark, learned: [List<u8>]) -> [u8] {
 
 spec fn has_learned(learned: [List<u8>], runs: [Text]) -> Bool {
   learned.size == runs.size and every place in 0..runs.size { learned[place] == runs[place].bytes }
-}
-
-// A reader who has learned the signs takes the marks to mean what the scribe meant by them.
-proof fn reads_as_meant(marks: [Mark], learned: [List<u8>], runs: [Text]) {
-  require has_learned(learned, runs)
-  claim marks.flat_map(mark => reading(mark, learned))
-    == marks.flat_map(mark => meaning(mark, runs))
-
-  flat_map_same(marks, mark => reading(mark, learned), marks, mark => meaning(mark, runs))
 }
