@@ -1,5 +1,12 @@
 // Steps and questions that the page tests share.
-import test_tabs { BrowserTab, css }
+import test_tabs { BrowserTab, css, open_tab }
+
+// Marks don't glide in this tab, so they can be read as soon as they've been rewritten.
+pub fn open_still_tab(address: Str) -> BrowserTab {
+  tab = open_tab(address)
+  tab.set_reduced_motion(true)
+  tab
+}
 
 pub fn invent(tab: BrowserTab, runs: Str) {
   for run in runs.words() {

@@ -1,5 +1,7 @@
 import test_tabs { css, open_tab }
-import ./play { invent }
+import ./lessons { curriculum }
+import ./play { invent, open_still_tab }
+import ./reader { read_tablet }
 
 with test_tabs
 
@@ -45,4 +47,57 @@ test "the tablet is fired when it's handed in, and is soft again once it's chang
   expect tab.count(css(".tablet.fired")) == 1
   tab.click("Flatten ING")
   expect tab.count(css(".tablet.fired")) == 0
+}
+
+test "each lesson reads back from the drawn tablet, in plain letters and in the teacher's signs" {
+  set_time_limit(120s)
+  tab = open_still_tab("/")
+  for lesson in curriculum {
+    tab.visit("/?lesson={lesson.id}")
+    plain = read_tablet(tab)
+    expect plain.words == lesson.words and plain.signs.is_empty()
+    expect plain.spilled == lesson.letter_count() - lesson.capacity
+    invent(tab, lesson.answer.reversed().join(" "))
+    signed = read_tablet(tab)
+    expect signed.words == lesson.words and signed.signs.values().sorted() == lesson.answer.sorted()
+    expect (signed.marks, signed.spilled) == (lesson.teachers_space(), 0)
+  }
+}
+
+test "twelve signs are told apart by their wedges, on the clay and off it, and on a phone" {
+  set_time_limit(120s)
+  tab = open_still_tab("/?lesson=4")
+  runs = lessons.listed("TH OU RO GR ND ZZ OUT ANT OUGH ROUT ROUGH THROUGHOUT")
+  invent(tab, runs.reversed().join(" "))
+  for width in [1280, 360] {
+    tab.resize(width, 740)
+    clay = read_tablet(tab)
+    expect clay.words == curriculum[3].words and clay.signs.values().sorted() == runs.sorted()
+    expect clay.spilled > 0
+    expect tab.texts(css(".count"))
+      == ["{clay.marks} marks, and room for 78. {clay.spilled} too many"]
+  }
+}
+
+test "the tablet still reads back as signs are flattened, reshaped and brought back" {
+  set_time_limit(120s)
+  tab = open_still_tab("/")
+  invent(tab, "RING IN IGHT ING")
+  tab.click("Reshape IGHT")
+  tab.click("Lift the last wedge")
+  tab.click("Keep this shape")
+  tab.click("Flatten IN")
+  invent(tab, "OUND")
+  clay = read_tablet(tab)
+  expect clay.words == curriculum[0].words and clay.marks == 67
+  expect clay.signs.map((wedges, run) => "{run}: {wedges}") == [
+    "ING: 1014 3032 3234",
+    "RING: 0044 0242 0440 2024",
+    "IGHT: 1212 3030",
+    "OUND: 0030 0232 0434 4044",
+  ]
+  for _ in 0..2 { tab.click("Undo") }
+  earlier = read_tablet(tab)
+  expect earlier.words == curriculum[0].words
+  expect earlier.signs.values() == ["IN", "ING", "RING", "IGHT"]
 }
