@@ -1,5 +1,6 @@
 import test_tabs { css, open_tab, role }
-import ./play { invent, marks_drawn }
+import ./play { invent, marks_drawn, open_still_tab }
+import ./reader { read_each, read_tablet }
 
 with test_tabs
 
@@ -27,6 +28,54 @@ test "the teacher reads the lesson back, and seals it" {
   expect marks_drawn(tab) == 134 and tab.count(role(:dialog)) == 0
   expect tab.is_visible("Lesson 1: Night and morning, done in 68 marks")
   expect tab.count(css(".shelf .seal.fits")) == 1
+}
+
+test "in the reading, each word is beside its own marks, drawn as they are on the tablet" {
+  tab = open_still_tab("/")
+  invent(tab, "RING IGHT ING OUND")
+  signs = read_tablet(tab).signs
+  tab.click("Hand it in")
+  expect read_each(tab, ".written", signs) == curriculum[0].words
+  expect tab.texts(css(".written + .read")) == curriculum[0].words
+  expect tab.count(css(".written > *")) == 50
+}
+
+// The teacher's search settles on TE, LOW, VER, ENT, ION, ATION and FOLLOW for these, in 108 marks.
+const beatable = "LOWEST,BELOW,ALTER,RIVER,FALLING,FOLLOW,FOLLOWED,LANTERN,SHIVER,PLOVER,"
+  + "DONATION,PATIENT,ATTENTION,MENTION,CONTENT,RELATE,CREATE,STATION,RATION,EXTENT"
+
+test "the teacher's words and seal suit a tablet that's longer, as short, or shorter" {
+  tab = open_tab("/?words={beatable}")
+  expect tab.is_visible("Teacher’s best 108")
+  for (runs, marks, words, seal) in [
+    (
+      "AT ER ENT LOW ION FOLLOW ZZ",
+      110,
+      "It will do. Save 2 more marks and you shall have my gold seal.",
+      "fits",
+    ),
+    (
+      "TE LOW VER ENT ION ATION FOLLOW",
+      108,
+      "I could do no better myself. You will be a scribe.",
+      "masterly",
+    ),
+    (
+      "AT ER ENT LOW ION FOLLOW",
+      107,
+      "That is shorter than mine. Sit here, and I will take your bench.",
+      "masterly",
+    ),
+  ] {
+    invent(tab, runs)
+    tab.click("Hand it in")
+    expect tab.texts(css(".judgment"))
+      == ["130 letters in {marks} marks, and not one lost. “{words}”"]
+    expect tab.count(css(".judgment .seal.{seal}")) == 1
+    tab.click("Back to the tablet")
+    expect tab.count(css(".hand-in .seal.{seal}")) == 1
+    tab.click("Flatten all")
+  }
 }
 
 test "a shorter tablet earns the gold seal, which flattening doesn't take away" {

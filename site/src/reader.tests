@@ -5,7 +5,7 @@ import test_tabs { BoundingBox, BrowserTab, css }
 // Each wedge is four digits, as in `shapes.stock`. They're sorted, with spaces between them.
 pub type Ink = letter(Text) | sign(wedges: Text)
 
-pub data Seen { ink: Ink, box: BoundingBox }
+data Seen { ink: Ink, box: BoundingBox }
 
 // `signs` has the letters that each shape was found to stand for. `spilled` counts the marks that
 // don't stand on one of the clay's ruled lines.
@@ -35,6 +35,17 @@ pub fn read_tablet(tab: BrowserTab) -> Clay {
   Clay { signs, words, marks: seen.size, spilled }
 }
 
+// What the marks in each match of `area` say, to someone who has learned these signs.
+pub fn read_each(tab: BrowserTab, area: Str, signs: Map<Text, Text>) -> List<Text> {
+  seen = letters_in(tab, "{area} > span") + signs_in(tab, area)
+  boxes(tab, area).map(box => {
+    inside = seen.filter(mark => is_inside(mark.box, box)).sorted_by(mark => nearest(mark.box.x))
+    expand(inside.map(mark => mark.ink), signs)
+  })
+}
+
+pub fn shapes_in(tab: BrowserTab, area: Str) -> List<Ink> { signs_in(tab, area).map(sign => sign.ink) }
+
 pub fn expand(marks: [Ink], signs: Map<Text, Text>) -> Text {
   var letters = ""
   for mark in marks {
@@ -47,14 +58,14 @@ pub fn expand(marks: [Ink], signs: Map<Text, Text>) -> Text {
   letters
 }
 
-pub fn letters_in(tab: BrowserTab, selector: Str) -> List<Seen> {
+fn letters_in(tab: BrowserTab, selector: Str) -> List<Seen> {
   (letters, places) = (tab.texts(css(selector)), boxes(tab, selector))
   expect letters.size == places.size
   List.filled_by(letters.size, i => Seen { ink: :letter(letters[i]), box: places[i] })
 }
 
 // A wedge's lit facet is at its head, and its middle is halfway from there to its tail.
-pub fn signs_in(tab: BrowserTab, area: Str) -> List<Seen> {
+fn signs_in(tab: BrowserTab, area: Str) -> List<Seen> {
   (wedges, facets) = (boxes(tab, "{area} .wedge"), boxes(tab, "{area} .facet"))
   expect wedges.size == facets.size
   var found = List<Seen>()
@@ -75,7 +86,7 @@ pub fn signs_in(tab: BrowserTab, area: Str) -> List<Seen> {
 }
 
 // Row by row, from left to right. No mark may lie on top of another.
-pub fn in_reading_order(marks: [Seen]) -> List<Seen> {
+fn in_reading_order(marks: [Seen]) -> List<Seen> {
   var ordered = List<Seen>(), row = List<Seen>()
   for mark in marks.sorted_by(mark => nearest(middle(mark.box).1)) {
     if row.first() is some(first) and not is_level(first.box, mark.box) {
@@ -143,7 +154,7 @@ fn is_inside(box: BoundingBox, outer: BoundingBox) -> Bool {
   outer.x < x < outer.x + outer.width and outer.y < y < outer.y + outer.height
 }
 
-pub fn is_level(a: BoundingBox, b: BoundingBox) -> Bool {
+fn is_level(a: BoundingBox, b: BoundingBox) -> Bool {
   (middle(a).1 - middle(b).1).abs() < b.height / 4.0
 }
 

@@ -1,5 +1,6 @@
 import test_tabs { css, open_tab }
-import ./play { invent, marks_drawn, runs_listed }
+import ./play { invent, marks_drawn, open_still_tab, runs_listed }
+import ./reader { expand, shapes_in, read_each, read_tablet }
 
 with test_tabs
 
@@ -44,4 +45,20 @@ test "inventing and flattening can be undone and redone" {
   expect runs_listed(tab) == ["ING", "IGHT"]
   tab.click("Flatten ING")
   expect tab.is_disabled("Redo")
+}
+
+test "the list and the forecast draw each sign with the wedges that it has on the tablet" {
+  tab = open_still_tab("/")
+  invent(tab, "BRING ING OUND")
+  tab.click("Reshape ING")
+  tab.click("Lift the last wedge")
+  tab.click("Keep this shape")
+  tab.type("Invent a sign for", "RING")
+  promised = shapes_in(tab, ".entry")
+  tab.click("Invent")
+  signs = read_tablet(tab).signs
+  expect expand(promised, signs) == "RING"
+  expect runs_listed(tab) == ["ING", "OUND", "RING", "BRING"]
+  expect read_each(tab, ".recut", signs) == runs_listed(tab)
+  expect read_each(tab, ".spelled", signs) == ["RING", "BRING"]
 }
