@@ -1,6 +1,6 @@
 // Where each mark goes. Marks run on from row to row with no gaps, so the lesson fits exactly when
 // none of them is drawn off the clay.
-import ./marks { Mark }
+import ./marks { Mark, meaning, reads_the_same_later, spells }
 import ./runs { Span }
 import ./tablet { Tablet }
 
@@ -27,12 +27,49 @@ pub fn Cell.id(self) -> Text { "{@part.name} {@span.text} {@span.from} {@span.to
 // Whether it's the first mark of a word, or the head of a definition.
 pub fn Cell.starts_line(self) -> Bool { @part != :definition and @span.from == 0 }
 
+// What a reader sees of a cell.
+spec data Imprint { part: Part, mark: Mark, has_divider: Bool }
+
+spec fn imprints(cells: [Cell]) -> [Imprint] {
+  cells.map(cell => Imprint { part: cell.part, mark: cell.mark, has_divider: cell.starts_line() })
+}
+
+// A word has a divider before its first mark. In a definition, the head has it.
+spec fn written(part: Part, marks: [Mark]) -> [Imprint] {
+  range_list(0, marks.size)
+    .map(at => Imprint { part, mark: marks[at], has_divider: part != :definition and at == 0 })
+}
+
+// The first `count` signs, each followed by the marks that define it.
+spec fn written_definitions(definitions: [List<Mark>], count: Int) -> [Imprint] {
+  range_list(0, count).flat_map(
+    place => [Imprint { part: :head, mark: :sign(place), has_divider: true }]
+      + written(:definition, definitions[place])
+  )
+}
+
+spec fn written_words(words: [List<Mark>]) -> [Imprint] {
+  words.flat_map(marks => written(:word, marks))
+}
+
+// The letters that are picked or lit with a cell are the ones that its mark stands for.
+spec fn is_faithful(cell: Cell, runs: [Text]) -> Bool {
+  cell.span.text.bytes[cell.span.from..cell.span.to] == meaning(cell.mark, runs)
+}
+
 pub fn cells_of(tablet: Tablet) -> List<Cell> {
   claim result.size == tablet.space()
+
+  // The cells are the definitions and then the words, mark for mark, in order.
+  claim imprints(result)
+    == written_definitions(tablet.definitions, tablet.runs.size) + written_words(tablet.words)
+  claim every cell in result { is_faithful(cell, tablet.runs) }
 
   var cells = List<Cell>()
   for place, marks in tablet.definitions {
     invariant cells.size == tablet.definitions[..place].sum(done => 1 + done.size)
+    invariant imprints(cells) == written_definitions(tablet.definitions, place)
+    invariant cells.all(cell => is_faithful(cell, tablet.runs))
 
     run = tablet.runs[place]
     cells.push(Cell {
@@ -41,11 +78,16 @@ pub fn cells_of(tablet: Tablet) -> List<Cell> {
       mark: :sign(place),
     })
 
+    proof reads_the_same_later(marks, run.bytes, tablet.runs, place)
     cells.append(line_of(:definition, run, marks, tablet.runs))
   }
 
   for line, marks in tablet.words {
     invariant cells.size == tablet.definition_space() + tablet.words[..line].sum(done => done.size)
+    invariant imprints(cells)
+      == written_definitions(tablet.definitions, tablet.runs.size)
+        + written_words(tablet.words[..line])
+    invariant cells.all(cell => is_faithful(cell, tablet.runs))
 
     cells.append(line_of(:word, tablet.lesson[line], marks, tablet.runs))
   }
@@ -54,12 +96,35 @@ pub fn cells_of(tablet: Tablet) -> List<Cell> {
 }
 
 pub fn line_of(part: Part, text: Str, marks: [Mark], runs: [Text]) -> List<Cell> {
+  spec is_spelling = spells(marks, text.bytes, runs)
   claim result.map(cell => cell.mark) == marks
+  claim imprints(result) == written(part, marks)
+  claim if is_spelling { result.all(cell => is_faithful(cell, runs)) }
 
   var cells = List<Cell>(), from = 0
-  for mark in marks {
+  for at, mark in marks {
+    invariant cells.size == at and (from == 0) == (at == 0) and 0 <= from <= text.size
+    invariant every done in 0..at {
+      cells[done].part == part
+        and cells[done].mark == marks[done]
+        and (cells[done].span.from == 0) == (done == 0)
+    }
+
+    invariant if is_spelling {
+      text.bytes[from..] == marks[at..].flat_map(later => meaning(later, runs))
+    }
+
+    invariant if is_spelling { cells.all(cell => is_faithful(cell, runs)) }
+
     to = from + if mark is :sign(place) { runs[place].size } else { 1 }
     cells.push(Cell { part, span: Span { text, from, to }, mark })
+    prove marks[at..] == [mark] + marks[at + 1..]
+    prove if is_spelling {
+      text.bytes[from..]
+        == meaning(mark, runs) + marks[at + 1..].flat_map(later => meaning(later, runs))
+    }
+
+    prove if is_spelling { text.bytes[from..to] == meaning(mark, runs) }
     from = to
   }
 

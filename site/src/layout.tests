@@ -23,3 +23,19 @@ test "a point is in the cell that's drawn there" {
 
   expect index_at(Point { x: 5.0, y: 40.0 }, 30, 14) is none
 }
+
+// The longest tablet has twenty words and twelve definitions, all of fourteen plain letters.
+const most_marks = 20 * 14 + 12 * 15
+
+test "on any clay, each mark is to the right of the one before, or below all that came before" {
+  for capacity in 0..=20 * 14 {
+    var lowest = corner(0, capacity).y
+    for index in 1..most_marks {
+      (before, here) = (corner(index - 1, capacity), corner(index, capacity))
+      is_beside = here.x >= before.x + cell_width and here.y >= before.y
+      expect is_beside or here.y >= lowest + cell_height
+      expect here.x + cell_width <= width and here.y + cell_height <= height(index + 1)
+      lowest = max(lowest, here.y)
+    }
+  }
+}

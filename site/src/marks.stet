@@ -29,3 +29,11 @@ pub spec fn is_fewest(count: Int, letters: [u8], runs: [Text]) -> Bool {
     if spells(other, letters, runs) { count <= other.size }
   }
 }
+
+// Learning more signs doesn't change what's written with the first `known`.
+pub proof fn reads_the_same_later(marks: [Mark], letters: [u8], runs: [Text], known: Int) {
+  require 0 <= known <= runs.size and spells(marks, letters, runs[..known])
+  claim spells(marks, letters, runs)
+
+  prove every mark in marks { meaning(mark, runs) == meaning(mark, runs[..known]) }
+}

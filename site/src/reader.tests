@@ -25,7 +25,7 @@ pub fn read_tablet(tab: BrowserTab) -> Clay {
     }
 
     :sign(wedges) = line.marks[0] else panic("a definition doesn't begin with a sign")
-    expect words.is_empty()  // The definitions are at the top.
+    expect words.is_empty()       // The definitions are at the top.
     expect not signs.has(wedges)  // No shape is defined twice.
     signs[wedges] = expand(line.marks[1..], signs)
   }
@@ -44,7 +44,9 @@ pub fn read_each(tab: BrowserTab, area: Str, signs: Map<Text, Text>) -> List<Tex
   })
 }
 
-pub fn shapes_in(tab: BrowserTab, area: Str) -> List<Ink> { signs_in(tab, area).map(sign => sign.ink) }
+pub fn shapes_in(tab: BrowserTab, area: Str) -> List<Ink> {
+  signs_in(tab, area).map(sign => sign.ink)
+}
 
 pub fn expand(marks: [Ink], signs: Map<Text, Text>) -> Text {
   var letters = ""
@@ -123,7 +125,9 @@ fn lines_of(tab: BrowserTab, marks: [Seen]) -> List<Line> {
 // The ruled lines are one path, with a piece such as "M30 80h528" for each.
 fn rulings_of(tab: BrowserTab) -> List<BoundingBox> {
   ruling = css(".ruling:not(.gleam)")
-  pieces = (tab.attribute(ruling, "d") else "").replace("h", " ").split('M').list()[1..]
+  pieces = (tab.attribute(ruling, "d") else "").replace("h", " ")
+    .split('M')
+    .list()[1..]
     .map(piece => piece.words().list().map(number => number.to_float() else panic("not a number")))
   drawn = tab.bounding_box(ruling)
   scale = drawn.height / (pieces[pieces.size - 1][1] - pieces[0][1])
@@ -141,7 +145,9 @@ fn boxes(tab: BrowserTab, selector: Str) -> List<BoundingBox> {
 
 fn middle(box: BoundingBox) -> (F64, F64) { (box.x + box.width / 2.0, box.y + box.height / 2.0) }
 
-fn nearest(number: F64) -> Int { number.round().to_int() else panic("not a place on the screen") }
+fn nearest(number: F64) -> Int {
+  number.round().to_int() else panic("not a place on the screen")
+}
 
 // Where the middle of a box is among a dab's pegs, which cut it into sixths.
 fn on_grid(box: BoundingBox, dab: BoundingBox) -> (F64, F64) {
@@ -163,6 +169,7 @@ fn is_just_before(stroke: BoundingBox, mark: BoundingBox) -> Bool {
 }
 
 fn stands_on(mark: BoundingBox, ruling: BoundingBox) -> Bool {
-  ruling.x < mark.x and mark.x + mark.width < ruling.x + ruling.width
+  ruling.x < mark.x
+    and mark.x + mark.width < ruling.x + ruling.width
     and 0.0 < ruling.y - (mark.y + mark.height) < mark.height / 2.0
 }
