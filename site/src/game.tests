@@ -1,5 +1,7 @@
+import json
 import test_tabs { css, open_tab }
 import ./play { marks_drawn, runs_listed }
+import ./shapes { Peg, Wedge }
 
 with test_tabs
 
@@ -39,6 +41,43 @@ test "saved signs that break the rules aren't used" {
   tab.store(:local, "satchel", one_sign.replace(`}]`, `},{"run":"ING","pigment":1}]`))
   tab.reload()
   expect marks_drawn(tab) == 106
+}
+
+// IGHT is saved with this pigment and these wedges, beside an ING of pigment 0 that's a hook.
+fn is_loaded(pigment: Int, own_shape: Shape?) -> Bool {
+  signs = [
+    Sign { run: "ING", pigment: 0, own_shape: [hook(0)] },
+    Sign { run: "IGHT", pigment, own_shape },
+  ]
+  tab = open_tab("/")
+  tab.store(:local, "satchel", `{"work":{"1":{"list":{"signs":` + json.encode(signs) + "}}}}")
+  tab.reload()
+  expect marks_drawn(tab) is 75 | 106
+  marks_drawn(tab) == 75
+}
+
+fn hook(number: Int) -> Wedge {
+  peg = Peg { x: number % 5, y: number / 5 }
+  Wedge { head: peg, tail: peg }
+}
+
+test "saved signs that couldn't be told apart aren't used" {
+  expect is_loaded(1, none) and is_loaded(1, [hook(1)]) and is_loaded(1, List.filled_by(8, hook))
+  expect not is_loaded(0, none)
+  expect not is_loaded(1, [hook(0)])
+  expect not is_loaded(1, shapes.stock[5].reversed())
+  expect not is_loaded(1, [])
+  expect not is_loaded(1, List.filled_by(9, hook))
+}
+
+test "two saved signs of one pigment aren't used, and the next save keeps a copy of them" {
+  tab = open_tab("/")
+  twins = `{"work":{"1":{"list":{"signs":[{"run":"ING","pigment":0},{"run":"IGHT","pigment":0}]}}}}`
+  tab.store(:local, "satchel", twins)
+  tab.reload()
+  expect marks_drawn(tab) == 106
+  play.invent(tab, "OUND")
+  expect runs_listed(tab) == ["OUND"] and tab.stored(:local, "satchel.unread") == twins
 }
 
 test "the game can still be played when nothing can be saved" {

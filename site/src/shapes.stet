@@ -14,8 +14,16 @@ pub Wedge is Json
 
 pub type Shape = List<Wedge>
 
+// Whether some wedge is in one shape and not in the other. It's what the sign list promises of any
+// two signs, so it's kept apart from `look_alike`, which the code goes by.
+pub fn differ(a: Shape, b: Shape) -> Bool {
+  a.any(wedge => not b.has(wedge)) or b.any(wedge => not a.has(wedge))
+}
+
 // The order in which the wedges were pressed makes no difference.
 pub fn look_alike(a: Shape, b: Shape) -> Bool {
+  claim result == not differ(a, b)
+
   a.all(wedge => b.has(wedge)) and b.all(wedge => a.has(wedge))
 }
 
@@ -35,6 +43,22 @@ pub const stock: List<Shape> = [
   shape_of("0143 0341"),
   shape_of("0040 1214 3234"),
 ]
+
+// The build works this out, since a proof can't run `shape_of`.
+const is_stock_sound: Bool = is_sound(stock)
+
+fn is_sound(shapes: [Shape]) -> Bool {
+  every one in 0..shapes.size {
+    1 <= shapes[one].size <= max_wedges
+      and every other in 0..shapes.size { one == other or differ(shapes[one], shapes[other]) }
+  }
+}
+
+pub proof fn stock_shapes_differ() {
+  claim stock.size == 12 and is_sound(stock)
+
+  prove is_stock_sound
+}
 
 fn shape_of(code: Str) -> Shape {
   code.words().list().map(digits => Wedge { head: peg_of(digits[..2]), tail: peg_of(digits[2..]) })

@@ -1,6 +1,6 @@
 // The signs that a pupil has invented for one lesson.
 import json { Json }
-import ./shapes { Shape }
+import ./shapes { Shape, differ, max_wedges, stock_shapes_differ }
 
 pub const max_signs = 12
 pub const longest_word = 14
@@ -29,8 +29,26 @@ pub type SignList { pub readonly signs: List<Sign> = [] }
         and @signs[earlier].run.size <= @signs[later].run.size
     }
   }
+  // No two signs have the same wedges, or the same pigment.
+  // allow(slow-guard): there are a dozen signs at most.
+  claim every later in 0..@signs.size {
+    every earlier in 0..later { are_distinct(@signs[earlier], @signs[later]) }
+  }
+  // allow(slow-guard): there are a dozen signs at most.
+  claim every sign in @signs { is_well_cut(sign) }
 
 pub SignList is Json
+
+fn are_distinct(a: Sign, b: Sign) -> Bool {
+  a.pigment != b.pigment and differ(a.shape(), b.shape())
+}
+
+// A sign isn't blank or crowded, and doesn't have the wedges that a later sign could be given.
+fn is_well_cut(sign: Sign) -> Bool {
+  1 <= sign.shape().size <= max_wedges and every pigment in 0..max_signs {
+    pigment == sign.pigment or differ(sign.shape(), shapes.stock[pigment])
+  }
+}
 
 pub fn SignList.new() -> SignList { SignList {} }
 
@@ -50,6 +68,7 @@ pub fn SignList.invent(edit self, letters: Str) {
   run = read_run(letters)
   if @has(run) { fail Refusal.already_invented }
   if @signs.size == max_signs { fail Refusal.list_is_full }
+  proof stock_shapes_differ()
   place = @signs.find_where(sign => sign.run.size > run.size) else @signs.size
   @signs.insert(place, Sign { run, pigment: @free_pigment() })
 }
@@ -63,18 +82,37 @@ pub fn SignList.flatten(edit self, run: Str) {
 // Whether the sign for `run` could be mistaken for another, if it had this shape. The other stock
 // shapes count even while they're not in use, since the next sign will be given one.
 pub fn SignList.is_shape_taken(self, shape: Shape, run: Str) -> Bool {
-  own_stock = @get(run).map(sign => shapes.stock[sign.pigment])
+  own_pigment = @get(run)?.pigment
   @signs.any(sign => sign.run != run and shapes.look_alike(sign.shape(), shape))
-    or shapes.stock.any(stock => stock != own_stock and shapes.look_alike(stock, shape))
+    or any pigment in 0..max_signs {
+      own_pigment != pigment and shapes.look_alike(shapes.stock[pigment], shape)
+    }
 }
 
-// Does nothing if the shape is blank or taken.
+// Does nothing if the shape is blank, crowded or taken.
 pub fn SignList.recut(edit self, run: Str, shape: Shape) {
   claim @signs.map(sign => sign.run) == old @signs.map(sign => sign.run)
 
-  if shape.is_empty() or @is_shape_taken(shape, run) { return }
+  // The sign gets the shape exactly when it may have it, and nothing else changes.
+  claim @signs == old @signs.map(sign => if sign.run == run and may_have(old @signs, sign, shape) {
+    Sign { ..sign, own_shape: shape }
+  } else {
+    sign
+  })
+
+  if shape.is_empty() or shape.size > max_wedges or @is_shape_taken(shape, run) { return }
   place = @signs.find_where(sign => sign.run == run) else return
   @signs[place].own_shape = shape
+}
+
+spec fn may_have(signs: [Sign], sign: Sign, shape: Shape) -> Bool {
+  1 <= shape.size <= max_wedges
+    and every other in signs {
+      other.run == sign.run or not shapes.look_alike(other.shape(), shape)
+    }
+    and every pigment in 0..max_signs {
+      pigment == sign.pigment or not shapes.look_alike(shapes.stock[pigment], shape)
+    }
 }
 
 fn read_run(letters: Str) -> Run {
@@ -84,6 +122,8 @@ fn read_run(letters: Str) -> Run {
 }
 
 fn SignList.free_pigment(self) -> Pigment {
+  claim every sign in @signs { sign.pigment != result }
+
   for pigment in 0..max_signs {
     if @signs.all(sign => sign.pigment != pigment) { return pigment }
   }

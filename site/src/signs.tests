@@ -48,3 +48,13 @@ test "a sign can't be recut to look like another, now or to come" {
   list.recut("AA", shapes.stock[0])
   expect list.signs[0].shape() == shapes.stock[0]
 }
+
+test "a sign can have eight wedges but not nine, and a run with no sign can't be recut" {
+  var list = list_of(["AA"])
+  nine: Shape = shapes.stock[0] + shapes.stock[7] + shapes.stock[8]
+  list.recut("AA", nine)
+  list.recut("BB", nine[..8])
+  expect list == list_of(["AA"])
+  list.recut("AA", nine[..8])
+  expect list.signs[0].shape() == nine[..8]
+}
