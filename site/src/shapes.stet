@@ -20,11 +20,30 @@ pub fn differ(a: Shape, b: Shape) -> Bool {
   a.any(wedge => not b.has(wedge)) or b.any(wedge => not a.has(wedge))
 }
 
-// The order in which the wedges were pressed makes no difference.
+// The order in which the wedges were pressed makes no difference, and nor does one that's hidden.
 pub fn look_alike(a: Shape, b: Shape) -> Bool {
-  claim result == not differ(a, b)
+  claim if not differ(a, b) { result }
 
-  a.all(wedge => b.has(wedge)) and b.all(wedge => a.has(wedge))
+  // Shapes that differ are alike only if what one has in addition is hidden in the other.
+  claim if result {
+    (every wedge in a { b.has(wedge) or b.any(longer => longer.hides(wedge)) })
+      and (every wedge in b { a.has(wedge) or a.any(longer => longer.hides(wedge)) })
+  }
+
+  covers(a, b) and covers(b, a)
+}
+
+fn covers(over: Shape, under: Shape) -> Bool {
+  under.all(wedge => over.any(other => other == wedge or other.hides(wedge)))
+}
+
+// A shorter wedge with the same head and the same direction is drawn wholly inside this one.
+fn Wedge.hides(self, other: Wedge) -> Bool {
+  (x, y) = (@tail.x - @head.x, @tail.y - @head.y)
+  (other_x, other_y) = (other.tail.x - @head.x, other.tail.y - @head.y)
+  other.head == @head
+    and x * other_y == y * other_x
+    and 0 < x * other_x + y * other_y < x * x + y * y
 }
 
 // Each group of four digits is a wedge, as the x and y of its head and then those of its tail.

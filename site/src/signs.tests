@@ -1,3 +1,5 @@
+import ./shapes { Peg, Wedge }
+
 fn list_of(runs: [Str]) -> SignList {
   var list = SignList()
   for run in runs { list.invent(run) }
@@ -57,4 +59,21 @@ test "a sign can have eight wedges but not nine, and a run with no sign can't be
   expect list == list_of(["AA"])
   list.recut("AA", nine[..8])
   expect list.signs[0].shape() == nine[..8]
+}
+
+test "a wedge that's hidden under a longer one doesn't make a shape different" {
+  var list = list_of(["AA", "BB"])
+
+  // The first stock shape has a wedge from (0, 0) to (4, 4).
+  corner = Peg { x: 0, y: 0 }
+  list.recut("BB", shapes.stock[0] + [Wedge { head: corner, tail: Peg { x: 3, y: 3 } }])
+  expect list == list_of(["AA", "BB"])
+
+  // These all show: a hook, a wedge at another angle, and one that points the other way.
+  middle = Peg { x: 2, y: 2 }
+  for (head, tail) in [(corner, corner), (corner, Peg { x: 3, y: 2 }), (middle, corner)] {
+    shape = shapes.stock[0] + [Wedge { head, tail }]
+    list.recut("BB", shape)
+    expect list.signs[1].shape() == shape
+  }
 }
