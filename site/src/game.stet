@@ -15,7 +15,7 @@ data Opened { lesson: Lesson, problem: Problem? = none }
 // Each lesson has its own history. It's forgotten when another tab saves, so that Undo can't erase
 // what was done there.
 var histories = Map<Text, History<SignList>>()
-live saved = storage.slot("satchel", Satchel {}, on.outside_change: @histories.clear())
+live saved = storage.slot("satchel", Satchel(), on.outside_change: @histories.clear())
 
 // The address says which lesson is open, so that Back works and homework can be sent as a link.
 live opened = open(router.query("lesson"), router.query("words"))
@@ -23,7 +23,7 @@ live opened = open(router.query("lesson"), router.query("words"))
 pub live lesson = @opened.lesson
 pub live broken_link = @opened.problem
 pub live latest_homework = @saved.value.latest_homework
-pub live list = @saved.value.work_on(@lesson.id).list
+pub live list = @saved.value.signs_for(@lesson.id)
 pub live tablet = Tablet(@lesson.words, @list.runs())
 pub live space = @tablet.space()
 pub live grade = @lesson.grade(@space)
@@ -38,9 +38,9 @@ fn open(id: Text?, words: Text?) -> Opened {
   Opened { lesson: own }
 }
 
-pub fn remember_homework(id: Text) { @saved.change(it => it.latest_homework = copy id) }
+pub fn remember_homework(id: Text) { @saved.change(it => it.remember_homework(id)) }
 
-pub fn best_of(shelved: Lesson) -> Int? { @saved.value.work_on(shelved.id).best }
+pub fn best_of(shelved: Lesson) -> Int? { @saved.value.best(shelved) }
 
 pub fn sign_of(mark: Mark) -> Sign? {
   if mark is :sign(place) { @list.signs.get(place) } else { none }
@@ -63,8 +63,8 @@ pub fn step_forward() {
 }
 
 pub fn hand_in() {
-  (id, marks) = (@lesson.id, @space)
-  @saved.change(it => it.record(id, marks))
+  (handed_in, signs) = (@lesson, @list)
+  @saved.change(it => it.hand_in(handed_in, signs))
 }
 
 fn change<E>(make_change: fn(edit SignList) fails E) fails E {

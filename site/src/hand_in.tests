@@ -106,3 +106,32 @@ test "every lesson can be played to its gold seal, and the last leads nowhere" {
 
   expect tab.count(css(".shelf .seal.masterly")) == 7 and not tab.is_visible("Next lesson")
 }
+
+fn saved_best(marks: Int) -> Text { `{"work":{"1":{"best":` + "{marks}" + "}}}" }
+
+test "a saved count that the tablet couldn't have had earns no seal, and doesn't block a real one" {
+  tab = open_tab("/")
+  tab.store(:local, "satchel", saved_best(each(500, 73, 19, 0, -3)))
+  tab.reload()
+  expect tab.is_visible("Lesson 1: Night and morning") and tab.count(css(".seal, .fired")) == 0
+  invent(tab, "IGHT ING OUND")
+  tab.click("Hand it in")
+  tab.reload()
+  expect tab.is_visible("Lesson 1: Night and morning, done in 68 marks")
+}
+
+test "a saved count that fills the clay exactly keeps its seal" {
+  tab = open_tab("/")
+  tab.store(:local, "satchel", saved_best(72))
+  expect tab.is_visible("Lesson 1: Night and morning, done in 72 marks")
+  expect tab.count(css(".shelf .seal.fits")) == 1
+}
+
+test "handing in keeps a better count that another tab has just saved" {
+  tab = open_tab("/")
+  invent(tab, "IGHT ING OUND")
+  tab.store(:local, "satchel", saved_best(67), is_heard: false)
+  tab.click("Hand it in")
+  tab.reload()
+  expect tab.is_visible("Lesson 1: Night and morning, done in 67 marks")
+}

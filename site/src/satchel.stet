@@ -1,23 +1,77 @@
 // What's kept between visits.
 import json { Json }
+import ./lessons { Lesson }
 import ./signs { SignList }
+import ./tablet { Tablet }
 
 // `best` is the fewest marks that the lesson has been handed in with.
-pub data Work { list: SignList = SignList(), best: Int? = none }
-pub Work is Json
+data Work { list: SignList = SignList(), best: Int? = none }
+Work is Json
 
 // `work` is kept by the lesson's id, and `latest_homework` is the id of the last one that was set
 // here.
-pub data Satchel { work: Map<Text, Work> = Map(), latest_homework: Text = "" }
+pub type Satchel { work: Map<Text, Work> = Map(), pub readonly latest_homework: Text = "" }
+  // Handing in is the only way to earn or change a seal.
+  claim every method except [hand_in] {
+    every id: Text { @work_on(id).best == (old self).work_on(id).best }
+  }
+
 pub Satchel is Json
 
-pub fn Satchel.work_on(self, id: Str) -> Work { @work.get(id) else Work {} }
+pub fn Satchel.new() -> Satchel {
+  claim result.work.is_empty()
+
+  Satchel {}
+}
+
+fn Satchel.work_on(self, id: Str) -> Work { @work.get(id) else Work {} }
+
+pub fn Satchel.remember_homework(edit self, id: Str) { @latest_homework = id }
+
+pub fn Satchel.signs_for(self, id: Str) -> SignList { @work_on(id).list }
 
 pub fn Satchel.keep_signs(edit self, id: Str, list: SignList) {
+  claim @signs_for(id) == list
+  claim every other: Text {
+    other == id or @signs_for(other) == (old self).signs_for(other)
+  }
+
   @work.get_or_insert(id, Work {}).list = list
 }
 
-pub fn Satchel.record(edit self, id: Str, space: Int) {
-  edit work = @work.get_or_insert(id, Work {})
-  work.best = min(space, work.best else space)
+// Saved text can say anything, so a count is ignored if the clay couldn't hold it, or if it's less
+// than a mark for each word.
+pub fn Satchel.best(self, lesson: Lesson) -> Int? {
+  claim if result is some(marks) {
+    marks == @work_on(lesson.id).best
+      and 0 <= marks <= lesson.capacity
+      and marks >= lesson.words.count(word => not word.is_empty())
+  }
+
+  marks = try @work_on(lesson.id).best
+  if lesson.words.count(word => not word.is_empty()) <= marks <= lesson.capacity {
+    marks
+  } else {
+    none
+  }
+}
+
+// The marks are counted here, so that a caller can't hand in a count that no tablet has.
+pub fn Satchel.hand_in(edit self, lesson: Lesson, list: SignList) {
+  spec marks = Tablet(lesson.words, list.runs()).space()
+  claim if marks > lesson.capacity { identical(self, old self) }
+  claim if marks <= lesson.capacity {
+    @best(lesson) == min(marks, (old self).best(lesson) else marks)
+  }
+
+  // No signs are lost, and no other lesson's seal.
+  claim every id: Text { @signs_for(id) == (old self).signs_for(id) }
+  claim every id: Text {
+    id == lesson.id or @work_on(id).best == (old self).work_on(id).best
+  }
+
+  space = Tablet(lesson.words, list.runs()).space()
+  if space > lesson.capacity { return }
+  fewest = min(space, @best(lesson) else space)
+  @work.get_or_insert(lesson.id, Work {}).best = fewest
 }
