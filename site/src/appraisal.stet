@@ -8,6 +8,26 @@ pub type Forecast = refused(Refusal) | change(sign: Sign, words: Int, definition
 
 // What would come of inventing a sign for these letters.
 pub fn forecast(lesson: [Text], list: SignList, letters: Str) -> Forecast {
+  // It's refused exactly when inventing would be, and for the same reason.
+  claim if result is :refused(refusal) { after_inventing(list, letters) == :refused(refusal) }
+
+  // Otherwise it's the sign that inventing makes, and the change in each part and in the whole.
+  claim if result is :change(sign, words, definitions) {
+    after_inventing(list, letters) is :invented(longer)
+      and longer.signs.has(sign)
+      and sign.run == letters
+      and written(lesson, longer).word_space() == written(lesson, list).word_space() + words
+      and written(lesson, longer).definition_space()
+        == written(lesson, list).definition_space() + definitions
+  }
+
+  claim if result is :change(_, words, definitions)
+      and after_inventing(list, letters) is :invented(longer) {
+    if written(lesson, list).space() returns before {
+      if written(lesson, longer).space() returns after { after == before + words + definitions }
+    }
+  }
+
   var longer = list
   longer.invent(letters) catch refusal { return :refused(refusal) }
   sign = longer.get(letters) else panic("a sign that was invented is in the list")
@@ -21,7 +41,26 @@ pub fn forecast(lesson: [Text], list: SignList, letters: Str) -> Forecast {
 
 // How many more marks the tablet would take without this sign. A poor sign's worth is negative.
 pub fn worth(lesson: [Text], list: SignList, run: Str) -> Int {
+  claim written(lesson, after_flattening(list, run)).space()
+    == written(lesson, list).space() + result
+
   var shorter = list
   shorter.flatten(run)
   Tablet(lesson, shorter.runs()).space() - Tablet(lesson, list.runs()).space()
 }
+
+// The rest is for the claims, which can't call a method that edits. The code above doesn't use it,
+// so that a slip there can't change what it's judged by.
+type Outcome = refused(Refusal) | invented(SignList)
+
+fn after_inventing(take list: SignList, letters: Str) -> Outcome {
+  list.invent(letters) catch refusal { return :refused(refusal) }
+  :invented(list)
+}
+
+fn after_flattening(take list: SignList, run: Str) -> SignList {
+  list.flatten(run)
+  list
+}
+
+fn written(lesson: [Text], list: SignList) -> Tablet { Tablet(lesson, list.runs()) }

@@ -21,6 +21,9 @@ pub fn Lesson.teachers_space(self) -> Int { Tablet(@words, @answer).space() }
 pub fn Lesson.grade(self, space: Int) -> Grade {
   claim (result == :too_long) == (space > @capacity)
 
+  // The seal is gold for a tablet that fits and is no longer than the teacher's own.
+  claim (result == :masterly) == (space <= @capacity and space <= Tablet(@words, @answer).space())
+
   if space > @capacity { return :too_long }
   if space > @teachers_space() { :fits } else { :masterly }
 }
