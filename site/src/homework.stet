@@ -1,7 +1,7 @@
 // A lesson made from someone's own words.
 import ./lessons { Lesson }
 import ./search
-import ./signs { longest_word }
+import ./signs { SignList, longest_word }
 import ./tablet { Tablet }
 
 pub const words_a_lesson = 20
@@ -16,7 +16,18 @@ pub type Problem =
 // Words may have spaces, commas or new lines between them.
 pub fn split(text: Str) -> List<Text> { lessons.listed(text.replace(",", " ")) }
 
+// Twenty different words, each of up to fourteen capital letters.
+spec fn is_homework(words: [Text]) -> Bool {
+  words.size == 20
+    and words.all_distinct(word => word)
+    and every word in words { word.size <= 14 and word.bytes.all(c => c is 'A'..='Z') }
+}
+
 fn read_words(text: Str) -> List<Text> {
+  spec given = split(text).map(word => word.upper_ascii())
+  claim succeeds == is_homework(given)
+  claim if succeeds { result == given }
+
   var words = List<Text>()
   for typed in split(text) {
     word = typed.upper_ascii()
@@ -35,6 +46,21 @@ pub fn set_lesson(text: Str) -> Lesson {
   // The lesson doesn't fit as it's set, and there are signs with which it does.
   claim if succeeds {
     result.teachers_space() <= result.capacity < result.letter_count()
+  }
+
+  // It has the words that were given, and the teacher's signs are ones that a pupil could have.
+  claim if succeeds {
+    result.words == split(text).map(word => word.upper_ascii()) and is_homework(result.words)
+  }
+
+  claim if succeeds {
+    any list: SignList { list.runs() == result.answer }
+  }
+
+  // The clay holds the teacher's count, and an eighth of what the teacher saved.
+  claim if succeeds {
+    result.capacity
+      == result.teachers_space() + (result.letter_count() - result.teachers_space()) / 8
   }
 
   words = read_words(text)

@@ -14,7 +14,12 @@ pub data Lesson {
 
 pub type Grade = too_long | fits | masterly
 
-pub fn Lesson.letter_count(self) -> Int { @words.sum(word => word.size) }
+pub fn Lesson.letter_count(self) -> Int {
+  // It's the space that the lesson takes before any sign is invented.
+  claim result == Tablet(@words, []).space()
+
+  @words.sum(word => word.size)
+}
 
 pub fn Lesson.teachers_space(self) -> Int { Tablet(@words, @answer).space() }
 

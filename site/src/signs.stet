@@ -52,9 +52,18 @@ fn is_well_cut(sign: Sign) -> Bool {
 
 pub fn SignList.new() -> SignList { SignList {} }
 
-pub fn SignList.runs(self) -> List<Text> { @signs.map(sign => Text(sign.run)) }
+// A tablet's marks name a sign by its place in these, and the views look that place up in `signs`.
+pub fn SignList.runs(self) -> List<Text> {
+  claim result.size == @signs.size and every place, sign in @signs { result[place] == sign.run }
 
-pub fn SignList.has(self, run: Str) -> Bool { @signs.any(sign => sign.run == run) }
+  @signs.map(sign => Text(sign.run))
+}
+
+pub fn SignList.has(self, run: Str) -> Bool {
+  claim result == @runs().has(run)
+
+  @signs.any(sign => sign.run == run)
+}
 
 pub fn SignList.get(self, run: Str) -> Sign? { @signs.first_where(sign => sign.run == run) }
 
@@ -64,6 +73,7 @@ pub fn SignList.invent(edit self, letters: Str) {
   claim if fails { identical(self, old self) }
   claim if succeeds { @has(letters) and @signs.size == old @signs.size + 1 }
   claim every sign in old @signs { @signs.has(sign) }
+  claim never panics
 
   run = read_run(letters)
   if @has(run) { fail Refusal.already_invented }
@@ -122,11 +132,18 @@ fn read_run(letters: Str) -> Run {
 }
 
 fn SignList.free_pigment(self) -> Pigment {
+  proved require @signs.size < max_signs
   claim every sign in @signs { sign.pigment != result }
+  claim never panics
 
   for pigment in 0..max_signs {
     if @signs.all(sign => sign.pigment != pigment) { return pigment }
   }
 
+  proof pigeonhole(
+    range_list(0, max_signs),
+    pigment => pigment,
+    @signs.map(sign => Int(sign.pigment)),
+  )
   panic("a list with room in it has a pigment left")
 }
