@@ -25,3 +25,11 @@ test "a sign that saves marks can still be in the way" {
   tab.click("Ask an older pupil")
   expect tab.has_text(css(".speech"), "OW saves a little, but it’s in the way")
 }
+
+test "there's no more to learn once the tablet is as short as the teacher's" {
+  tab = open_tab("/")
+  invent(tab, "ING OUND IGHT RING")
+  tab.click("Ask an older pupil")
+  expect tab.texts(css(".speech"))
+    == ["“I’ve nothing to teach you. The teacher’s own tablet is no shorter.”"]
+}

@@ -92,6 +92,7 @@ test "a shorter tablet earns the gold seal, which flattening doesn't take away" 
   tab.reload()
   expect tab.is_visible("You’ve handed this lesson in with 67 marks.")
   expect tab.count(css(".shelf .seal.masterly")) == 1
+  expect tab.count(css(".hand-in .seal.masterly")) == 1
 }
 
 test "every lesson can be played to its gold seal, and the last leads nowhere" {

@@ -44,10 +44,30 @@ test "a mistake is explained, and what was typed is kept" {
   expect marks_drawn(tab) == 106
 }
 
+test "each other kind of mistake has its own explanation" {
+  tab = open_tab("/")
+  tab.click("Set your own homework")
+  for (words, explanation) in [
+    ("ring don't", "“don't” has something in it besides the letters A to Z."),
+    ("ring characteristics", "CHARACTERISTICS has more than 14 letters."),
+    ("ring sing RING", "RING is there twice."),
+    (
+      "a b c d e f g h i j k l m n o p q r s t",
+      "No sign would save anything. Try words that have more in common.",
+    ),
+  ] {
+    tab.type("Your words", words)
+    tab.click("Cut the clay")
+    expect tab.texts(role(:alert)) == [explanation]
+  }
+}
+
 test "a link that was cut short opens the form, to be mended" {
   tab = open_tab("/?words=RING,SING,WI")
   expect tab.value("Your words") == "RING SING WI"
   expect tab.texts(role(:alert)) == ["A lesson has 20 words, and this has 3."]
+  tab.click("Cancel")
+  expect marks_drawn(tab) == 106
 }
 
 test "a hint can point at a run that repeats within one word" {

@@ -50,3 +50,12 @@ test "letters that can't have a sign are refused, with the reason" {
     expect forecast(tab) == [reason] and tab.is_disabled("Invent") and marks_drawn(tab) == 94
   }
 }
+
+test "a thirteenth sign is refused until another has been flattened" {
+  tab = open_tab("/")
+  invent(tab, "AA BB CC DD EE FF GG HH II JJ KK LL")
+  tab.type("Invent a sign for", "ING")
+  expect forecast(tab) == ["12 signs are all that you can remember. Flatten one first."]
+  tab.click("Flatten AA")
+  expect forecast(tab) == ["−16", "+4", "It would save 12 marks."]
+}
