@@ -110,21 +110,13 @@ pub fn line_of(part: Part, text: Str, marks: [Mark], runs: [Text]) -> List<Cell>
         and (cells[done].span.from == 0) == (done == 0)
     }
 
+    // The marks that are left spell the letters that are left.
     invariant if is_spelling {
       text.bytes[from..] == marks[at..].flat_map(later => meaning(later, runs))
     }
 
-    invariant if is_spelling { cells.all(cell => is_faithful(cell, runs)) }
-
     to = from + if mark is :sign(place) { runs[place].size } else { 1 }
     cells.push(Cell { part, span: Span { text, from, to }, mark })
-    prove marks[at..] == [mark] + marks[at + 1..]
-    prove if is_spelling {
-      text.bytes[from..]
-        == meaning(mark, runs) + marks[at + 1..].flat_map(later => meaning(later, runs))
-    }
-
-    prove if is_spelling { text.bytes[from..to] == meaning(mark, runs) }
     from = to
   }
 

@@ -41,10 +41,6 @@ pub fn Tablet.space(self) -> Int {
     == @runs.size + @definitions.sum(marks => marks.size) + @words.sum(marks => marks.size)
   claim result >= @lesson.count(word => not word.is_empty())
 
-  prove every done in 0..=@words.size {
-    @words[..done].sum(marks => marks.size) >= @lesson[..done].count(word => not word.is_empty())
-  }
-
   @definition_space() + @word_space()
 }
 
