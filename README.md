@@ -22,26 +22,42 @@ The brief in SPEC.md left these open:
 
 - A letter or a sign takes one mark. A definition takes one for its sign, plus those that spell it out. The strokes between words are free, and a word may run on to the next row.
 - The sign list is kept shortest first, and "earlier" means earlier in that list. So a definition can use any sign that fits inside it, whichever was invented first. Flattening a sign rewrites the definitions that used it.
-- A sign stands for 2 to 14 letters from A to Z, and a lesson can have 12 signs. A sign that wastes space is allowed. No two may have the same wedges.
+- A sign stands for 2 to 14 letters from A to Z, and a lesson can have 12 signs. A sign that wastes space is allowed.
+- A sign has 1 to 8 wedges, and no two signs may have the same wedges or the same pigment. The twelve stock shapes are kept for the signs that would be given them. A wedge that's hidden under a longer one doesn't make a new shape.
+- Only a tablet that fits can be handed in, and a lesson keeps the fewest marks that it was handed in with.
 - Homework of your own is 20 different words of up to 14 letters, for which some sign saves something. Its clay holds the teacher's count, plus an eighth of what the teacher saved.
-- The teacher's count is the best that a search found. It isn't known to be the best there is.
+- The teacher's count is the best that a search found. It isn't known to be the best there is, and on homework of your own it can sometimes be beaten.
 
 ## What's proved
 
-These hold for any words and any signs. The files are in site/src.
+These hold for any words and any signs, of every call that returns. The files are in site/src. No proof covers a view, so each stops at the values that the page is given to draw.
 
 - **Expanding the signs gives back the lesson, letter for letter,** for a reader who has only the marks on the tablet (`Tablet.read_back`).
 - **Each word is written with the fewest marks.** No other way to write it with the current signs is shorter, and it's never longer than its plain letters (`spell`, `Tablet`).
 - **No sign depends on itself.** Each has one definition, which uses only letters and earlier signs, and as few of them as it can (`Tablet`). No run of letters has two signs (`SignList`).
-- **Definitions count toward the space.** It's one mark for each sign, plus the marks of the definitions and of the words (`Tablet.space`). The layout has that many cells (`cells_of`), and a count is graded too long exactly when it's more than the clay holds (`Lesson.grade`).
-- Inventing succeeds exactly when the letters are a valid, new run and the list has room, and it keeps the other signs. Flattening removes just its sign, and reshaping changes no sign's letters (`SignList`).
-- Homework that's accepted doesn't fit in plain letters, and does fit with the teacher's signs (`set_lesson`). That good words are accepted is only tested.
+- **Definitions count toward the space.** It's one mark for each sign, plus the marks of the definitions and of the words (`Tablet.space`).
+- The layout has exactly those marks, in order: each sign and its definition, and then the words. Each sign's definition and each word starts with a divider, and each mark is tied to the letters that it stands for (`cells_of`). Where a mark is placed is only tested.
+- No two signs have the same wedges or the same pigment, each has 1 to 8 wedges, and none has another pigment's stock shape (`SignList`). That a hidden wedge is seen through is only tested.
+- Inventing succeeds exactly when the letters are a valid, new run and the list has room. It keeps the other signs, and never panics. Flattening removes just its sign. Reshaping gives the sign its new shape, unless that's blank, has over 8 wedges or looks like one that's taken, and changes nothing else (`SignList`).
+- The forecast is the sign that inventing then makes, and the change in the words, the definitions and the total. It's a refusal exactly when inventing is, for the same reason. A sign's worth is the change that flattening it then makes (`forecast`, `worth`).
+- A count is too long exactly when it's more than the clay holds, and earns gold exactly when it fits and is no more than the teacher's signs take (`Lesson.grade`).
+- Handing in a tablet that's too long changes nothing. One that fits leaves the lesson's best at the lesser of its own count and the earlier best, and touches no signs and no other lesson. Saving signs or homework changes no best. A best is never more than the clay holds, or less than a mark for each word (`Satchel`).
+- Homework that's accepted has the words that were given, which are 20 different ones of up to 14 letters. It doesn't fit in plain letters, and does fit with the teacher's signs, which are ones that a pupil could have. Its clay is the size given above (`set_lesson`). Splitting the text into words, and that the search finds signs when some would help, are only tested.
+
+## What's checked as it runs
+
+- Saved signs are held to the rules of `SignList` as they're read. If any list breaks them, none of the saved work is used, and the next save keeps a copy of it under `satchel.unread`.
+- A saved best outside the range above is ignored. One inside it is believed, since the signs that earned it aren't kept.
 
 ## What's only tested
 
-- That the page passes those functions the right words and signs, and draws what they return: the tablet, the gauge, the forecast, each sign's worth, the reading and the seals.
+- **That the drawing can be read.** In Chromium, reader.tests reads the tablet as a player must, by where each mark lies and by each sign's wedges, and counts the marks that are off the ruled lines. That's done for all seven lessons, for twelve signs at once, on a phone, and after reshaping. The teacher's reading and the sign list are read in the same way.
+- That marks keep their order and don't overlap, and that the slab lies under just those that fit, for every size of clay up to 280 marks.
+- **That the page passes the proved functions the right words and signs, and shows what they return.** model.tests plays each lesson beside a plain model, and after every move compares the counts, the forecast, each sign's worth, undo, handing in and the seals.
 - That each of the seven lessons can be played to a gold seal, and that following the hints gets there from generated lists of signs.
-- Dragging, tapping and interrupted touches; undo; saving, including two tabs and full storage; keeping shapes distinct; reading homework and searching for its signs; and the layout on a phone.
+- Dragging, tapping and interrupted touches; saving, including two tabs and full storage; the teacher's praise; the reasons given for a refusal; and the layout on a phone.
+
+Nothing checks the colors themselves, only that a sign or a seal has the right class.
 
 ## The code
 
