@@ -33,6 +33,25 @@ test "two tabs share their signs, and neither can undo the other's" {
   expect runs_listed(first) == ["ING", "IGHT"] and first.is_disabled("Undo")
 }
 
+test "a tab that slept through another's save doesn't erase its sign" {
+  tab = open_tab("/")
+  one_sign = `{"work":{"1":{"list":{"signs":[{"run":"ING","pigment":0}]}}}}`
+  tab.store(:local, "satchel", one_sign, is_heard: false)
+  play.invent(tab, "IGHT")
+  tab.reload()
+  expect runs_listed(tab) == ["ING", "IGHT"]
+}
+
+test "signs that were flattened can be brought back after another tab works on another lesson" {
+  (first, second) = (open_tab("/"), open_tab("/?lesson=2"))
+  play.invent(first, "ING IGHT")
+  first.click("Flatten all")
+  play.invent(second, "ABLE")
+  expect first.is_enabled("Undo")
+  first.click("Undo")
+  expect runs_listed(first) == ["ING", "IGHT"] and runs_listed(second) == ["ABLE"]
+}
+
 test "saved signs that break the rules aren't used" {
   tab = open_tab("/")
   one_sign = `{"work":{"1":{"list":{"signs":[{"run":"ING","pigment":0}]}}}}`
