@@ -12,10 +12,12 @@ import ./tablet { Tablet }
 
 data Opened { lesson: Lesson, problem: Problem? = none }
 
-// Each lesson has its own history. It's forgotten when another tab saves, so that Undo can't erase
-// what was done there.
-var histories = Map<Text, History<SignList>>()
-live saved = storage.slot("satchel", Satchel(), on.outside_change: @histories.clear())
+// The steps that were taken in this tab, and the signs that they led to.
+data Trail { history: History<SignList>, latest: SignList }
+
+// Each lesson has its own.
+var trails = Map<Text, Trail>()
+live saved = storage.slot("satchel", Satchel())
 
 // The address says which lesson is open, so that Back works and homework can be sent as a link.
 live opened = open(router.query("lesson"), router.query("words"))
@@ -28,8 +30,8 @@ pub live tablet = Tablet(@lesson.words, @list.runs())
 pub live space = @tablet.space()
 pub live grade = @lesson.grade(@space)
 pub live best = best_of(@lesson)
-pub live can_undo = @histories.get(@lesson.id)?.can_undo() else false
-pub live can_redo = @histories.get(@lesson.id)?.can_redo() else false
+pub live can_undo = history_of(@trails.get(@lesson.id), @list).can_undo()
+pub live can_redo = history_of(@trails.get(@lesson.id), @list).can_redo()
 
 fn open(id: Text?, words: Text?) -> Opened {
   numbered = curriculum.first_where(known => known.id == id) else curriculum[0]
@@ -67,14 +69,24 @@ pub fn hand_in() {
   @saved.change(it => it.hand_in(handed_in, signs))
 }
 
-fn change<E>(make_change: fn(edit SignList) fails E) fails E {
+fn change<E>(make_change: pure fn(edit SignList) fails E) fails E {
   revise((edit history, edit changed) => history.change(edit changed, make_change))
 }
 
-// Lets `revision` change the open lesson's history and its signs, and saves the signs.
-fn revise<E>(revision: fn(edit History<SignList>, edit SignList) fails E) fails E {
-  id = @lesson.id
-  var changed = copy @list
-  revision(edit @histories.get_or_insert(id, History<SignList>.new()), edit changed)
-  @saved.change(it => it.keep_signs(id, changed))
+// Lets `revision` change the open lesson's history and its signs. It's given the signs that are
+// saved, which may be newer than those on the screen if this tab has been asleep.
+fn revise<E>(revision: pure fn(edit History<SignList>, edit SignList) fails E) fails E {
+  (id, trail) = (@lesson.id, @trails.get(@lesson.id))
+  @trails[id] = @saved.change(it => {
+    var signs = it.signs_for(id)
+    var history = history_of(trail, signs)
+    revision(edit history, edit signs)
+    it.keep_signs(id, signs)
+    Trail { history, latest: signs }
+  })
+}
+
+// There's nothing to undo once another tab has changed the signs, since that would erase its work.
+fn history_of(trail: Trail?, signs: SignList) -> History<SignList> {
+  if trail is some(own) and own.latest == signs { own.history } else { History<SignList>.new() }
 }
