@@ -1,6 +1,8 @@
 // Whatever is done in one tab is done to the latest work, wherever that was saved.
+import json
 import test_tabs { BrowserTab, css, open_tab }
 import ./play { invent, runs_listed }
+import ./satchel { Satchel }
 
 with test_tabs
 
@@ -20,20 +22,17 @@ fn act_in(tab: BrowserTab, act: Act) {
   }
 }
 
-// The first lesson has ING, IGHT and OUND, with a step to undo and RING to redo.
-fn open_midgame(browser: Str) -> BrowserTab {
-  tab = open_tab("/", browser: browser)
+// The first lesson has ING, IGHT and OUND, with a step to undo and RING to redo. Then another tab
+// invents ZZ in `lesson`, and then this one acts.
+fn act_after_save(act: Act, lesson: Str, is_heard: Bool) -> BrowserTab {
+  tab = open_tab("/")
   invent(tab, "ING IGHT OUND RING")
   tab.click("Undo")
-  tab
-}
-
-// Gives a tab in which the act was done after ZZ had been invented elsewhere, in this lesson.
-fn act_after_save(act: Act, lesson: Str, is_heard: Bool) -> BrowserTab {
-  (tab, elsewhere) = (open_midgame("here"), open_midgame("elsewhere"))
-  elsewhere.visit("/?lesson={lesson}")
-  invent(elsewhere, "ZZ")
-  tab.store(:local, "satchel", elsewhere.stored(:local, "satchel"), is_heard: is_heard)
+  var theirs = json.decode<Satchel>(tab.stored(:local, "satchel") else panic("nothing was saved"))
+  var signs = theirs.signs_for(lesson)
+  signs.invent("ZZ")
+  theirs.keep_signs(lesson, signs)
+  tab.store(:local, "satchel", json.encode(theirs), is_heard: is_heard)
   act_in(tab, act)
   tab.reload()
   tab
