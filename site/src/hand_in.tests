@@ -136,3 +136,12 @@ test "handing in keeps a better count that another tab has just saved" {
   tab.reload()
   expect tab.is_visible("Lesson 1: Night and morning, done in 67 marks")
 }
+
+test "the teacher gives no seal to a tablet that another tab has made since" {
+  (first, second) = (open_tab("/"), open_tab("/"))
+  invent(first, "IGHT ING OUND")
+  first.click("Hand it in")
+  expect first.count(css(".judgment .seal.fits")) == 1
+  invent(second, "RING")
+  expect first.count(css(".seal.masterly")) == 0 and first.is_visible("Hand it in")
+}

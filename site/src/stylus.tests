@@ -96,6 +96,16 @@ test "the run is lit wherever it occurs, and so is a sign that's pointed at" {
   expect tab.texts(css(".lesson .lit")).join("") == "RIGRIG"
 }
 
+test "a sign that was flattened under the pointer isn't lit when it comes back" {
+  tab = open_tab("/")
+  play.invent(tab, "OUND")
+  tab.hover("Flatten OUND")
+  tab.click("Flatten OUND")
+  tab.click("Undo")
+  tab.type("Invent a sign for", "rig")
+  expect tab.texts(css(".lesson .lit")).join("") == "RIGRIG"
+}
+
 test "the lesson is shaded as the tablet is written" {
   tab = open_tab("/")
   play.invent(tab, "ING RING")
