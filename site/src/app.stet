@@ -42,7 +42,8 @@ view Page() {
       <Shelf/>
       <Help/>
     </header>
-    <main class="desk">
+    // The key gives each lesson a clean desk, with no dialog or hint left from another.
+    <main class="desk" key={game.lesson.id}>
       <div class="lesson-side">
         <LessonView/>
         <BigBrother/>

@@ -9,7 +9,7 @@ pub view BigBrother() {
   var heard: Advice? = none
 
   task forget_stale_advice {
-    restart on game.lesson.id, game.tablet.runs
+    restart on game.tablet.runs
 
     @heard = none
   }

@@ -11,6 +11,13 @@ live next_lesson = curriculum.get((curriculum.find(game.lesson) else curriculum.
 pub view HandIn() {
   var is_reading = false
 
+  // Another tab can change the signs, and the teacher reads only the tablet that was handed in.
+  task stop_reading_a_changed_tablet {
+    restart on game.tablet.runs
+
+    @is_reading = false
+  }
+
   <div class="hand-in" tabindex="-1">
     if game.best is some(best) and best <= game.space {
       <Seal grade={game.lesson.grade(best)}/>

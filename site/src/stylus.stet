@@ -19,15 +19,19 @@ pub live letters: Text = @draft.trim().upper_ascii()
 pub live forecast = appraisal.forecast(game.lesson.words, game.list, @letters)
 
 // The run to light up, wherever it occurs.
-live spotlight: Text = match @pointed_at {
-  some(run) if game.list.has(run) => run
-  else => if @letters.size > 1 { @letters } else { "" }
-}
+live spotlight: Text = @pointed_at else if @letters.size > 1 { @letters } else { "" }
 
 task start_each_lesson_afresh {
   restart on game.lesson.id
 
   write("")
+}
+
+// A row that's removed from under the pointer never hears it leave.
+task forget_the_pointer {
+  restart on game.lesson.id, game.tablet.runs
+
+  @pointed_at = none
 }
 
 pub fn is_lit(span: Span) -> Bool { span.touches(@spotlight) or span == @first_tap }

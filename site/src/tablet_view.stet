@@ -20,7 +20,6 @@ pub view TabletView() {
     <Clay capacity={game.lesson.capacity} height={@height}/>
     <svg
       class="marks"
-      key={game.lesson.id}
       viewBox="0 0 {layout.width} {@height}"
       role="img"
       aria-label="The tablet, with {game.space} marks and room for {game.lesson.capacity}"
@@ -38,7 +37,7 @@ pub view TabletView() {
         class="below"
         style.margin-top="{100.0 * layout.height(game.lesson.capacity) / layout.width}%"
       >
-        <HandIn key={game.lesson.id}/>
+        <HandIn/>
       </div>
     }
   </div>
