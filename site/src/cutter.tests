@@ -52,6 +52,15 @@ test "a new shape can be canceled, or kept and then undone" {
   expect wedges_in_head(tab) == 4
 }
 
+test "a stray click beside the dialog doesn't lose the drawing, and Escape still cancels it" {
+  tab = open_cutter()
+  press_wedge(tab, "Row 1, column 1", "Row 2, column 2")
+  play.click_beside_dialog(tab)
+  expect tab.count(css(".pad .wedge")) == 1
+  tab.press("escape")
+  expect tab.count(css("dialog")) == 0 and wedges_in_head(tab) == 4
+}
+
 test "another sign's shape can't be kept" {
   tab = open_cutter()
   for column in [5, 1, 3] {

@@ -44,6 +44,16 @@ test "a mistake is explained, and what was typed is kept" {
   expect marks_drawn(tab) == 106
 }
 
+test "a stray click beside the form doesn't lose the words, and Escape still cancels it" {
+  tab = open_tab("/")
+  tab.click("Set your own homework")
+  tab.type("Your words", teens)
+  play.click_beside_dialog(tab)
+  expect tab.count(css("dialog")) == 1 and tab.value("Your words") == teens
+  tab.press("escape")
+  expect tab.count(css("dialog")) == 0
+}
+
 test "each other kind of mistake has its own explanation" {
   tab = open_tab("/")
   tab.click("Set your own homework")

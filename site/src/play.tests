@@ -15,6 +15,12 @@ pub fn invent(tab: BrowserTab, runs: Str) {
   }
 }
 
+pub fn click_beside_dialog(tab: BrowserTab) {
+  tab.point_at(css("dialog"), -30.0, 10.0)
+  tab.pointer_down()
+  tab.pointer_up()
+}
+
 pub fn marks_drawn(tab: BrowserTab) -> Int { tab.count(css(".cell")) }
 
 pub fn forecast(tab: BrowserTab) -> List<Text> { tab.texts(css(".forecast :is(dd, p)")) }
