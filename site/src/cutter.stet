@@ -1,5 +1,5 @@
 // A dialog in which to give a sign a shape of one's own, a wedge at a time.
-import widgets/dialog { Dialog }
+import widgets/dialog { AlertDialog }
 import ./game
 import ./glyph { Dab, Wedges, glyph_size, position }
 import ./shapes { Peg, Shape, Wedge, max_wedges, pegs_a_side }
@@ -15,7 +15,8 @@ pub view Cutter(sign: Sign, on.close) {
     on.close()
   }
 
-  <Dialog class="cutter" aria-labelledby="cutter-title" on.close={on.close()}>
+  // Unlike a Dialog, it stays open on a click outside, which would lose the drawing.
+  <AlertDialog class="cutter" aria-labelledby="cutter-title" on.close={on.close()}>
     <h2 id="cutter-title">"Your sign for {sign.run}"</h2>
     <p class="aside">
       "Drag from dot to dot to press a wedge, or tap its head and then its tail. Tap one dot twice for a hook."
@@ -42,7 +43,7 @@ pub view Cutter(sign: Sign, on.close) {
         "Keep this shape"
       </button>
     </footer>
-  </Dialog>
+  </AlertDialog>
 }
 
 view Pad(edit shape: Shape) {

@@ -1,6 +1,6 @@
 // A dialog in which to set a lesson of one's own.
 import router
-import widgets/dialog { Dialog }
+import widgets/dialog { AlertDialog }
 import ./game
 import ./homework { Problem, words_a_lesson }
 
@@ -19,7 +19,8 @@ pub view HomeworkForm(on.close) {
     on.close()
   }
 
-  <Dialog aria-labelledby="homework-title" on.close={on.close()}>
+  // Unlike a Dialog, it stays open on a click outside, which would lose the words.
+  <AlertDialog aria-labelledby="homework-title" on.close={on.close()}>
     <form on.submit={set()}>
       <h2 id="homework-title">"Set your own homework"</h2>
       <p class="aside">
@@ -46,5 +47,5 @@ pub view HomeworkForm(on.close) {
         <button class="primary">"Cut the clay"</button>
       </footer>
     </form>
-  </Dialog>
+  </AlertDialog>
 }
