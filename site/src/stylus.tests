@@ -73,16 +73,35 @@ test "a drag on the tablet takes in whole signs, and stays in its word" {
   expect draft_of(tab) == "L"
 }
 
-test "a touch that's interrupted leaves the letters as they were" {
+fn open_touch_tab() -> BrowserTab {
   tab = open_blank_tab()
   tab.add_touch_screen()
   tab.visit("/")
+  tab
+}
+
+test "a touch that's interrupted leaves the letters as they were" {
+  tab = open_touch_tab()
   tab.type("Invent a sign for", "ING")
   tab.finger_down(word("NIGHT"), offset(tab, "NIGHT", 1), 10.0)
   tab.finger_move(word("NIGHT"), offset(tab, "NIGHT", 4), 10.0)
   expect draft_of(tab) == "IGHT"
   tab.cancel_touch()
   expect draft_of(tab) == "ING"
+}
+
+fn tap_letter(tab: BrowserTab, text: Str, index: Int) {
+  tab.finger_down(word(text), offset(tab, text, index), 10.0)
+  tab.finger_up()
+}
+
+test "scrolling between the two taps doesn't forget the first" {
+  tab = open_touch_tab()
+  tap_letter(tab, "NIGHT", 1)
+  tab.finger_down(word("MIGHT"), offset(tab, "MIGHT", 1), 10.0)
+  tab.cancel_touch()
+  tap_letter(tab, "NIGHT", 4)
+  expect draft_of(tab) == "IGHT"
 }
 
 test "the run is lit wherever it occurs, and so is a sign that's pointed at" {
