@@ -104,6 +104,25 @@ test "scrolling between the two taps doesn't forget the first" {
   expect draft_of(tab) == "IGHT"
 }
 
+test "a scroll or a pinch changes nothing, whatever had been picked" {
+  set_time_limit(120s)
+  tab = open_touch_tab()
+  taps = each(0, 1, 2)
+  tab.type("Invent a sign for", "OUND")
+  for index in 0..taps { tap_letter(tab, "SPRING", 2 + index) }
+  (picked, lit) = (draft_of(tab), tab.texts(css(".lesson .lit")))
+
+  touched = each("SPRING", "MIGHT")
+  for finger in 1..=each(1, 2) {
+    tab.finger_down(word(touched), offset(tab, touched, 4 * (finger - 1)), 10.0, finger: finger)
+  }
+
+  tab.cancel_touch()
+  expect draft_of(tab) == picked and tab.texts(css(".lesson .lit")) == lit
+  tap_letter(tab, "SPRING", 5)
+  expect draft_of(tab) == if taps == 1 { "RING" } else { "G" }
+}
+
 test "the run is lit wherever it occurs, and so is a sign that's pointed at" {
   tab = open_tab("/")
   play.invent(tab, "OUND")
