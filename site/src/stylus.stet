@@ -4,7 +4,10 @@ import ./appraisal
 import ./game
 import ./runs { Span }
 
-data Drag { start: Span, end: Span, earlier_draft: Text }
+data Pick { draft: Text, first_tap: Span? }
+
+// `earlier` is what had been picked before the first finger came down.
+data Drag { start: Span, end: Span, earlier: Pick }
 
 pub var draft = ""
 var drag: Drag? = none
@@ -55,7 +58,8 @@ pub fn offer(run: Str) {
 pub fn point_at(run: Text?) { @pointed_at = run }
 
 pub fn press(mark: Span) {
-  @drag = Drag { start: mark, end: mark, earlier_draft: @draft }
+  earlier = @drag?.earlier else Pick { draft: @draft, first_tap: @first_tap }
+  @drag = Drag { start: mark, end: mark, earlier }
   if @first_tap != mark and @first_tap?.reaching(mark) is some(picked) {
     @draft = picked.letters()
     @first_tap = none
@@ -87,8 +91,9 @@ fn focus_button() {
   if @forecast is :change(_, _, _) { Window.focus("invent") }
 }
 
-// A finger that turns out to be scrolling the page picks nothing.
+// A finger that turns out to be scrolling or zooming the page picks nothing.
 pub fn cancel_drag() {
-  earlier_draft = @drag?.earlier_draft else return
-  write(earlier_draft)
+  held = @drag.take() else return
+  @draft = held.earlier.draft
+  @first_tap = held.earlier.first_tap
 }
