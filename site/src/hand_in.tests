@@ -145,3 +145,11 @@ test "the teacher gives no seal to a tablet that another tab has made since" {
   invent(second, "RING")
   expect first.count(css(".seal.masterly")) == 0 and first.is_visible("Hand it in")
 }
+
+test "on a phone, the teacher's reading doesn't cut off a long word" {
+  tab = open_still_tab("/?words=recommendation,nation,station,a,b,c,d,e,f,g,h,i,j,k,l,m,n,o,p,q")
+  tab.resize(360, 740)
+  invent(tab, "ATION")
+  tab.click("Hand it in")
+  expect not tab.overflows_horizontally(css(".reading li"))
+}
