@@ -33,6 +33,7 @@ body {
   max-width: 88rem;
   margin-inline: auto;
   padding: 0 1.5rem 1.5rem;
+  overflow-wrap: break-word;
   color: var(--chalk);
   background: none;
 }

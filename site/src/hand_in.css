@@ -37,12 +37,14 @@ ol {
   font: 1rem var(--font-heading);
 }
 
+/* A long word is read back under its marks, if there's no room beside them. */
 li {
   display: flex;
+  flex-wrap: wrap;
   align-items: center;
-  justify-content: space-between;
-  gap: 0.5rem;
-  height: 1.95rem;
+  gap: 0 0.5rem;
+  min-height: 1.95rem;
+  padding-block: 0.2rem;
   margin: 0;
   border-bottom: 1px solid var(--line);
   break-inside: avoid;
@@ -50,12 +52,14 @@ li {
 
 .written {
   display: flex;
+  flex-wrap: wrap;
   align-items: center;
   gap: 0.15rem;
   color: var(--faint);
 }
 
 .read {
+  margin-left: auto;
   font-weight: 700;
   letter-spacing: 0.04em;
   animation: appear 0.35s calc(0.2s + var(--line-number) * 70ms) backwards;
