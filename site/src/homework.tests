@@ -29,3 +29,9 @@ test "the longest words, with the most in common, can be set" {
   lesson = set_lesson(words.join(" "))
   expect lesson.letter_count() > 260 and lesson.answer.size <= 12
 }
+
+// A sign for RING saves one mark. Fifty runs such as AAAA occur more, but overlap and save nothing.
+test "runs that overlap themselves don't hide the one sign that helps" {
+  stutters = List.filled_by(10, n => "{Char(u8(65 + n))}".repeat(7)).join(" ")
+  expect set_lesson("{stutters} ring rings k l m n o p q r").answer == ["RING"]
+}
