@@ -1,5 +1,8 @@
 // Looks for good signs for any words. Finding the very best is a hard problem, so this only climbs
 // until no single change helps, and then tries doing without each sign in turn.
+//
+// Homework's clay is worked out from this on every visit. So a change in what it finds would change
+// the clay of links that have been sent, and could take away seals that were earned on them.
 import ./signs { SignList, longest_word }
 import ./tablet { Tablet }
 
@@ -34,7 +37,11 @@ fn candidates(words: [Text]) -> List<Text> {
 
   var runs = uses.keys().filter(run => promise(run, uses[run]) > 0)
   runs.sort_by(run => -promise(run, uses[run]))
-  runs.truncate(max_candidates)
+
+  // A run that overlaps itself promises too much, so the list goes on to one that really saves.
+  plain = Tablet(words, []).space()
+  needed = runs.find_where(run => Tablet(words, [run]).space() < plain).map(at => at + 1) else 0
+  runs.truncate(max(max_candidates, needed))
   runs
 }
 
