@@ -99,6 +99,16 @@ test "two saved signs of one pigment aren't used, and the next save keeps a copy
   expect runs_listed(tab) == ["OUND"] and tab.stored(:local, "satchel.unread") == twins
 }
 
+test "one lesson's broken signs don't cost another its signs and its seal" {
+  tab = open_tab("/?lesson=2")
+  text = `{"work":{"1":{"list":{"signs":[{"run":"ING","pigment":0},{"run":"IGHT","pigment":0}]}},`
+    + `"2":{"list":{"signs":[{"run":"ABLE","pigment":0}]},"best":80}}}`
+  tab.store(:local, "satchel", text)
+  tab.reload()
+  expect runs_listed(tab) == ["ABLE"]
+  expect tab.is_visible("Lesson 2: The counting house, done in 80 marks")
+}
+
 test "the game can still be played when nothing can be saved" {
   tab = open_tab("/")
   tab.set_storage_full(true)
