@@ -109,6 +109,44 @@ test "one lesson's broken signs don't cost another its signs and its seal" {
   expect tab.is_visible("Lesson 2: The counting house, done in 80 marks")
 }
 
+// Each is a part of what the next test saves, and something unreadable to put in its place.
+const damages: List<(Text, Text)> = [
+  (`"run":"ING"`, `"run":"ing"`),
+  (`"run":"ING"`, `"run":"IGHT"`),
+  (`"pigment":3`, `"pigment":12`),
+  (`"pigment":3`, `"pigment":3,"own_shape":[]`),
+  (`"pigment":3`, `"pigment":3,"own_shape":[{"head":{"x":5,"y":0}}]`),
+  (`{"run":"ING","pigment":3}`, "null"),
+  (`"best":70`, `"best":"70"`),
+  (`"best":70`, `"best":1e99`),
+  (`"3":{}`, `"3":[]`),
+  (`"latest_homework":"A,B"`, `"latest_homework":7`),
+]
+
+test "whatever part of a save is damaged, all the rest is kept, and so is a copy of the text" {
+  set_time_limit(120s)
+  whole = `{"work":{"1":{"list":{"signs":[{"run":"ING","pigment":3},{"run":"IGHT","pigment":4}]},`
+    + `"best":70},"2":{"list":{"signs":[{"run":"ABLE","pigment":0}]},"best":80},"3":{}},`
+    + `"latest_homework":"A,B"}`
+  (part, damage) = damages[each(0..damages.size)]
+  expect whole.contains(part)
+  text = whole.replace(part, damage)
+  tab = open_tab("/?lesson=2")
+  tab.store(:local, "satchel", text)
+  play.invent(tab, "TAIN")
+  tab.reload()
+  expect runs_listed(tab) == ["ABLE", "TAIN"]
+  expect tab.is_visible("Lesson 2: The counting house, done in 80 marks")
+
+  done = if part.contains("best") { "" } else { ", done in 70 marks" }
+  tab.click("Lesson 1: Night and morning{done}")
+  is_list_damaged = part.contains("run") or part.contains("pigment")
+  expect runs_listed(tab).join(" ") == if is_list_damaged { "" } else { "ING IGHT" }
+  tab.click("Set your own homework")
+  expect tab.value("Your words") == if part.contains("homework") { "" } else { "A B" }
+  expect tab.stored_keys(:local).any(key => tab.stored(:local, key) == text)
+}
+
 test "the game can still be played when nothing can be saved" {
   tab = open_tab("/")
   tab.set_storage_full(true)
