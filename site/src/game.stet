@@ -17,7 +17,7 @@ data Trail { history: History<SignList>, latest: SignList }
 
 // Each lesson has its own.
 var trails = Map<Text, Trail>()
-live saved = storage.slot("satchel", Satchel())
+live saved = storage.slot("satchel", Satchel(), from_text: satchel.from_text)
 
 // The address says which lesson is open, so that Back works and homework can be sent as a link.
 live opened = open(router.query("lesson"), router.query("words"))
@@ -76,7 +76,8 @@ fn change<E>(make_change: pure fn(edit SignList) fails E) fails E {
 // Lets `revision` change the open lesson's history and its signs. It's given the signs that are
 // saved, which may be newer than those on the screen if this tab has been asleep.
 fn revise<E>(revision: pure fn(edit History<SignList>, edit SignList) fails E) fails E {
-  (id, trail) = (@lesson.id, @trails.get(@lesson.id))
+  id = @lesson.id
+  trail = copy @trails.get(id)
   @trails[id] = @saved.change(it => {
     var signs = it.signs_for(id)
     var history = history_of(trail, signs)

@@ -96,7 +96,17 @@ test "two saved signs of one pigment aren't used, and the next save keeps a copy
   tab.reload()
   expect marks_drawn(tab) == 106
   play.invent(tab, "OUND")
-  expect runs_listed(tab) == ["OUND"] and tab.stored(:local, "satchel.unread") == twins
+  expect runs_listed(tab) == ["OUND"] and tab.stored(:local, "satchel.replaced") == twins
+  tab.click("Flatten OUND")
+  expect tab.stored(:local, "satchel.replaced") == twins
+}
+
+test "a save that can't be read at all is set aside whole" {
+  tab = open_tab("/")
+  text = each(`{"work":{"1":{"best":7`, `{"work":[1]}`, "12")
+  tab.store(:local, "satchel", text)
+  play.invent(tab, "OUND")
+  expect runs_listed(tab) == ["OUND"] and tab.stored(:local, "satchel.unread") == text
 }
 
 test "one lesson's broken signs don't cost another its signs and its seal" {
@@ -120,6 +130,7 @@ const damages: List<(Text, Text)> = [
   (`"best":70`, `"best":"70"`),
   (`"best":70`, `"best":1e99`),
   (`"3":{}`, `"3":[]`),
+  (`"3":{}`, `"3":["AR"]`),
   (`"latest_homework":"A,B"`, `"latest_homework":7`),
 ]
 
@@ -144,7 +155,9 @@ test "whatever part of a save is damaged, all the rest is kept, and so is a copy
   expect runs_listed(tab).join(" ") == if is_list_damaged { "" } else { "ING IGHT" }
   tab.click("Set your own homework")
   expect tab.value("Your words") == if part.contains("homework") { "" } else { "A B" }
-  expect tab.stored_keys(:local).any(key => tab.stored(:local, key) == text)
+
+  // An empty list holds nothing to keep a copy of.
+  expect damage == `"3":[]` or tab.stored(:local, "satchel.replaced") == text
 }
 
 test "the game can still be played when nothing can be saved" {

@@ -24,6 +24,22 @@ pub fn Satchel.new() -> Satchel {
   Satchel {}
 }
 
+// A part that can't be read is left out, so that it doesn't cost the pupil all the rest.
+pub fn from_text(text: Str) -> Satchel? {
+  json.try_decode<Satchel>(text) else try salvage(text)
+}
+
+fn salvage(text: Str) -> Satchel? {
+  saved = json.parse(text) catch _ { return none }
+  var work = Map<Text, Work>()
+  for lesson in try saved.at("work").as_object() {
+    list = lesson.value.at("list").decode<SignList>() catch _ { SignList() }
+    work[lesson.name] = Work { list, best: lesson.value.at("best").as_int() }
+  }
+
+  Satchel { work, latest_homework: saved.at("latest_homework").as_text() else "" }
+}
+
 fn Satchel.work_on(self, id: Str) -> Work { @work.get(id) else Work {} }
 
 pub fn Satchel.remember_homework(edit self, id: Str) { @latest_homework = id }
