@@ -15,6 +15,10 @@ pub type Satchel { work: Map<Text, Work> = Map(), pub readonly latest_homework: 
   claim every method except [hand_in] {
     every id: Text { @work_on(id).best == (old self).work_on(id).best }
   }
+  // Nothing else that's saved costs a lesson its signs.
+  claim every method except [keep_signs] {
+    every id: Text { @signs_for(id) == (old self).signs_for(id) }
+  }
 
 pub Satchel is Json
 
@@ -25,9 +29,7 @@ pub fn Satchel.new() -> Satchel {
 }
 
 // A part that can't be read is left out, so that it doesn't cost the pupil all the rest.
-pub fn from_text(text: Str) -> Satchel? {
-  json.try_decode<Satchel>(text) else try salvage(text)
-}
+pub fn from_text(text: Str) -> Satchel? { json.try_decode<Satchel>(text) else try salvage(text) }
 
 fn salvage(text: Str) -> Satchel? {
   saved = json.parse(text) catch _ { return none }
@@ -80,8 +82,7 @@ pub fn Satchel.hand_in(edit self, lesson: Lesson, list: SignList) {
     @best(lesson) == min(marks, (old self).best(lesson) else marks)
   }
 
-  // No signs are lost, and no other lesson's seal.
-  claim every id: Text { @signs_for(id) == (old self).signs_for(id) }
+  // No other lesson's seal is lost.
   claim every id: Text {
     id == lesson.id or @work_on(id).best == (old self).work_on(id).best
   }

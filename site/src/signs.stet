@@ -50,7 +50,11 @@ fn is_well_cut(sign: Sign) -> Bool {
   }
 }
 
-pub fn SignList.new() -> SignList { SignList {} }
+pub fn SignList.new() -> SignList {
+  claim result.signs.is_empty()
+
+  SignList {}
+}
 
 // A tablet's marks name a sign by its place in these, and the views look that place up in `signs`.
 pub fn SignList.runs(self) -> List<Text> {
