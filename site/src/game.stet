@@ -4,10 +4,9 @@ import storage
 import extra/undo { History }
 import ./homework { Problem }
 import ./lessons { Lesson, curriculum }
-import ./marks { Mark }
 import ./satchel { Satchel }
 import ./shapes { Shape }
-import ./signs { Sign, SignList }
+import ./signs { SignList }
 import ./tablet { Tablet }
 
 data Opened { lesson: Lesson, problem: Problem? = none }
@@ -43,10 +42,6 @@ fn open(id: Text?, words: Text?) -> Opened {
 pub fn remember_homework(id: Text) { @saved.change(it => it.remember_homework(id)) }
 
 pub fn best_of(shelved: Lesson) -> Int? { @saved.value.best(shelved) }
-
-pub fn sign_of(mark: Mark) -> Sign? {
-  if mark is :sign(place) { @list.signs.get(place) } else { none }
-}
 
 pub fn invent(run: Str) { change(it => it.invent(run)) }
 

@@ -2,6 +2,7 @@ import json
 import test_tabs { css, open_tab }
 import ./play { marks_drawn, runs_listed }
 import ./shapes { Peg, Wedge }
+import ./signs { Sign }
 
 with test_tabs
 

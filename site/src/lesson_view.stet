@@ -33,8 +33,10 @@ view Word(word: Text, cells: List<Cell>) {
     on.pointercancel={stylus.cancel_drag()}
   >
     for cell in cells key cell.id() {
-      if game.sign_of(cell.mark) is some(sign) {
-        <span class="taken pigment-{sign.pigment}"><Letters span={cell.span}/></span>
+      if cell.mark is :sign(place) {
+        <span class="taken pigment-{game.list.signs[place].pigment}">
+          <Letters span={cell.span}/>
+        </span>
       } else {
         <Letters span={cell.span}/>
       }

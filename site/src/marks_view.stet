@@ -7,7 +7,7 @@ pub view MarksView(marks: List<Mark>) {
   for order, mark in marks key order {
     match mark {
       :letter(letter) => <span>"{Char(letter)}"</span>
-      :sign(_) => if game.sign_of(mark) is some(sign) { <Glyph sign={sign}/> }
+      :sign(place) => <Glyph sign={game.list.signs[place]}/>
     }
   }
 }

@@ -67,7 +67,7 @@ view PlacedMark(cell: Cell, index: Int) {
     />
     match cell.mark {
       :letter(letter) => <text class="letter" x={cell_width / 2.0} y="34.5">"{Char(letter)}"</text>
-      :sign(_) => if game.sign_of(cell.mark) is some(sign) { <PressedSign sign={sign}/> }
+      :sign(place) => <PressedSign sign={game.list.signs[place]}/>
     }
     if cell.starts_line() {
       <path class="divider" d="M-3.5 2h7l-2.3 8L0 {cell_height}L-1.2 10Z"/>
@@ -87,7 +87,7 @@ view PressedSign(sign: Sign) {
 
 // A definition is washed with its sign's pigment, and its head points to the marks that explain it.
 view DefinitionBand(cell: Cell) {
-  sign = game.list.get(cell.span.text) else return
+  sign = game.list.get(cell.span.text) else panic("every definition is of a sign in the list")
 
   <rect class="band pigment-{sign.pigment}" y="1.5" width={cell_width} height={cell_height - 2.0}/>
   if cell.part == :definition and cell.span.from == 0 { <path class="means" d="M-1 19l7 6l-7 6Z"/> }
