@@ -16,6 +16,13 @@ It's written in Stet, whose pages are experimental, and it has been tried only i
     stet test           # runs the tests
     stet release        # writes the site to site/dist
 
+## Questions for the owner
+
+1. **Should two signs be kept from looking alike at any cost?** Reshaping sees through a wedge that's hidden under one longer wedge, but not one that's covered by several, such as two short ones end to end. So a player who sets out to can draw twins, which then differ only in pigment. A twin that an earlier version saved is kept too. Ruling them out means comparing the drawn ink, and taking away drawings that players have saved.
+2. **Should a seal have to show the signs that earned it?** Only its count is saved. So someone who edits their storage to say 20 gets a gold seal, and can never hand that lesson in again. Saving the signs would let the count be checked, but would void every seal so far.
+3. **Should the teacher be harder to beat on homework?** A better search would change the clay of links that have been sent, and could take away seals that were earned on them, unless links first say how large their clay is.
+4. **Should the shelf list all homework?** It offers only the last that was set in this browser. Earlier homework, or a friend's, keeps its signs and its seal, but can be reached only by its address.
+
 ## The rules
 
 The brief in SPEC.md left these open:
@@ -27,6 +34,8 @@ The brief in SPEC.md left these open:
 - Only a tablet that fits can be handed in, and a lesson keeps the fewest marks that it was handed in with.
 - Homework of your own is 20 different words of up to 14 letters, for which some sign saves something. Its clay holds the teacher's count, plus an eighth of what the teacher saved.
 - The teacher's count is the best that a search found. It isn't known to be the best there is, and on homework of your own it can sometimes be beaten.
+- Tabs share their signs, and each move is made on the latest that were saved. Undo lasts until the page is reloaded, or another tab changes that lesson's signs.
+- A click outside the homework form or a drawing does nothing. Cancel and Escape discard what's in them, and a drawing is also dropped if its sign or its lesson goes.
 
 ## What's proved
 
@@ -37,16 +46,16 @@ These hold for any words and any signs, of every call that returns. The files ar
 - **No sign depends on itself.** Each has one definition, which uses only letters and earlier signs, and as few of them as it can (`Tablet`). No run of letters has two signs (`SignList`).
 - **Definitions count toward the space.** It's one mark for each sign, plus the marks of the definitions and of the words (`Tablet.space`).
 - The layout has exactly those marks, in order: each sign and its definition, and then the words. Each sign's definition and each word starts with a divider, and each mark is tied to the letters that it stands for (`cells_of`). Where a mark is placed is only tested.
-- No two signs have the same wedges or the same pigment, each has 1 to 8 wedges, and none has another pigment's stock shape (`SignList`). That a hidden wedge is seen through is only tested.
+- No two signs have the same wedges or the same pigment, each has 1 to 8 wedges, and none has another pigment's stock shape (`SignList`). That a wedge hidden under a longer one is seen through is only tested.
 - Inventing succeeds exactly when the letters are a valid, new run and the list has room. It keeps the other signs, and never panics. Flattening removes just its sign. Reshaping gives the sign its new shape, unless that's blank, has over 8 wedges or looks like one that's taken, and changes nothing else (`SignList`).
 - The forecast is the sign that inventing then makes, and the change in the words, the definitions and the total. It's a refusal exactly when inventing is, for the same reason. A sign's worth is the change that flattening it then makes (`forecast`, `worth`).
 - A count is too long exactly when it's more than the clay holds, and earns gold exactly when it fits and is no more than the teacher's signs take (`Lesson.grade`).
-- Handing in a tablet that's too long changes nothing. One that fits leaves the lesson's best at the lesser of its own count and the earlier best, and touches no signs and no other lesson. Saving signs or homework changes no best. A best is never more than the clay holds, or less than a mark for each word (`Satchel`).
+- Handing in a tablet that's too long changes nothing. One that fits leaves the lesson's best at the lesser of its own count and the earlier best, and touches no signs and no other lesson. Saving signs or homework changes no best, and nothing but saving a lesson's signs changes them. A best is never more than the clay holds, or less than a mark for each word (`Satchel`). Reading a save back is only tested.
 - Homework that's accepted has the words that were given, which are 20 different ones of up to 14 letters. It doesn't fit in plain letters, and does fit with the teacher's signs, which are ones that a pupil could have. Its clay is the size given above (`set_lesson`). Splitting the text into words, and that the search finds signs when some would help, are only tested.
 
 ## What's checked as it runs
 
-- Saved signs are held to the rules of `SignList` as they're read. If any list breaks them, none of the saved work is used, and the next save keeps a copy of it under `satchel.unread`.
+- Saved signs are held to the rules of `SignList` as they're read. A list that breaks them is left out, as is any other part that can't be read, and the rest is used. The next save keeps a copy of the text under `satchel.replaced`, or under `satchel.unread` if none of it could be read.
 - A saved best outside the range above is ignored. One inside it is believed, since the signs that earned it aren't kept.
 
 ## What's only tested
@@ -55,9 +64,11 @@ These hold for any words and any signs, of every call that returns. The files ar
 - That marks keep their order and don't overlap, and that the slab lies under just those that fit, for every size of clay up to 280 marks.
 - **That the page passes the proved functions the right words and signs, and shows what they return.** model.tests plays each lesson beside a plain model, and after every move compares the counts, the forecast, each sign's worth, undo, handing in and the seals.
 - That each of the seven lessons can be played to a gold seal, and that following the hints gets there from generated lists of signs.
-- Dragging, tapping and interrupted touches; saving, including two tabs and full storage; the teacher's praise; the reasons given for a refusal; and the layout on a phone.
-
-Nothing checks the colors themselves, only that a sign or a seal has the right class.
+- That every move builds on another tab's save, even one that this tab slept through, and that damage to one part of a save spares the rest.
+- That no dialog, hint or highlight is left over from another lesson or a sign that has gone.
+- That the widest words aren't cut off, on screens from 320 to 1280 pixels wide.
+- That the style sheets give each pigment a color of its own, on which wedges stand out, and make the gold seal gold. No test sees the colors as they're drawn.
+- Dragging, tapping, scrolling and pinching; full storage; the teacher's praise; and the reasons given for a refusal.
 
 ## The code
 
