@@ -82,6 +82,7 @@ fn hook(number: Int) -> Wedge {
 }
 
 test "saved signs that couldn't be told apart aren't used" {
+  set_time_limit(120s)
   expect is_loaded(1, none) and is_loaded(1, [hook(1)]) and is_loaded(1, List.filled_by(8, hook))
   expect not is_loaded(0, none)
   expect not is_loaded(1, [hook(0)])

@@ -43,6 +43,8 @@ test "nothing is left over from another lesson or from other signs" {
     :flattened_and_back => for label in ["Flatten IGHT", "Undo"] { other.click(label) }
   }
 
-  if begun == :pointing { tab.hover(css("h1")) }
+  // A real pointer may now be resting on a sign, which is then rightly lit.
+  expect tab.count(css("dialog, .speech")) == 0
+  tab.hover(css("h1"))
   expect leftovers(tab) == 0
 }
