@@ -16,13 +16,6 @@ It's written in Stet, whose pages are experimental, and it has been tried only i
     stet test           # runs the tests
     stet release        # writes the site to site/dist
 
-## Questions for the owner
-
-1. **Should two signs be kept from looking alike at any cost?** Reshaping sees through a wedge that's hidden under one longer wedge, but not one that's covered by several, such as two short ones end to end. So a player who sets out to can draw twins, which then differ only in pigment. A twin that an earlier version saved is kept too. Ruling them out means comparing the drawn ink, and taking away drawings that players have saved.
-2. **Should a seal have to show the signs that earned it?** Only its count is saved. So someone who edits their storage to say 20 gets a gold seal, and can never hand that lesson in again. Saving the signs would let the count be checked, but would void every seal so far.
-3. **Should the teacher be harder to beat on homework?** A better search would change the clay of links that have been sent, and could take away seals that were earned on them, unless links first say how large their clay is.
-4. **Should the shelf list all homework?** It offers only the last that was set in this browser. Earlier homework, or a friend's, keeps its signs and its seal, but can be reached only by its address.
-
 ## The rules
 
 The brief in SPEC.md left these open:
@@ -36,6 +29,32 @@ The brief in SPEC.md left these open:
 - The teacher's count is the best that a search found. It isn't known to be the best there is, and on homework of your own it can sometimes be beaten.
 - Tabs share their signs, and each move is made on the latest that were saved. Undo lasts until the page is reloaded, or another tab changes that lesson's signs.
 - A click outside the homework form or a drawing does nothing. Cancel and Escape discard what's in them, and a drawing is also dropped if its sign or its lesson goes.
+- A hint to invent a sign fits one run only. It names two words that share no other run of that length, or one word in which no other comes back. Failing that, it says where in a word the letters are.
+- On a phone, the signs, Undo and the hints come straight after the tablet, before the word list.
+- Work on one lesson, exercise or homework never changes another's signs or seal. An exercise's words, typed as homework, are a separate lesson with homework's clay.
+
+### Exercises
+
+- There are three grades, Easy, Middling and Hard, each numbered 1 to 100. An address such as `?exercise=hard-12` gives everyone the same words, clay and teacher's count, on every visit.
+- Any other exercise address, even `Hard-12` or `hard-012`, opens lesson 1 and says that there's no such exercise. If an address also has `lesson` or `words`, they're ignored.
+- Each exercise has twenty different, everyday words that are fit for a child. Together they use at least 800, and no two exercises share more than ten.
+- Each is too long in plain letters. The teacher uses 4 to 12 signs that a pupil could invent, which save at least a quarter of the letters. Adding, flattening or swapping any one sign never beats the teacher.
+- The clay holds the teacher's count plus 4 for Easy, and plus 2 otherwise.
+- Grades are measured by a hasty pupil. He keeps inventing the sign that saves the most (on a tie the longest, then the first in the alphabet) until none saves anything or he has twelve, and never flattens. On Easy he earns gold, on Middling he fits but misses gold, and on Hard he doesn't fit.
+- After an exercise, "Next lesson" leads to the next of its grade that has no seal, going round from 100 to 1, and is absent if there's none. After lesson 7, it opens the tablet house.
+
+### The tablet house
+
+- It shows each exercise as untouched, begun (it has signs but no seal), sealed or gold, and which is open now. A tally's "sealed" includes the gold ones.
+- It lists in the same way all homework that was set in this browser, or has signs or a seal here. So a friend's leaves the list if its last sign is flattened before it's sealed.
+- Homework is named by its first three words as they were given, and the list is in alphabetical order. Where two have the same name, the rest of their words are shown too.
+- Opening it changes no signs, seals or undo.
+
+## Known limits
+
+- **Twins can be drawn on purpose.** Reshaping sees through a wedge that's hidden under one longer wedge, but not one that's covered by several, such as two short ones end to end. Such twins differ only in pigment. A twin that an earlier version saved is kept too.
+- **A hand-edited best is believed.** Only a seal's count is saved. So someone who edits their storage to say 20 gets a gold seal, and can never hand that lesson in again.
+- **The teacher can be beaten on homework.** A better search would change the clay of links that have been sent, and could take away seals that were earned on them.
 
 ## What's proved
 
