@@ -2,6 +2,7 @@
 import icons { Icon }
 import ./advice { Advice }
 import ./appraisal
+import ./clues
 import ./game
 import ./stylus
 
@@ -31,13 +32,7 @@ pub view BigBrother() {
 
 fn put_in_words(said: Advice) -> Text {
   match said {
-    :invent(run) => {
-      examples = game.lesson.words.filter(word => word.contains(run))
-      match examples {
-        [first, second, ..] => "Look for {run.size} letters that {first} and {second} share."
-        else => "Look for {run.size} letters that keep coming back in {examples.join("")}."
-      }
-    }
+    :invent(run) => clues.clue_to(run, game.lesson.words).put_in_words()
     :flatten(run) if appraisal.worth(game.lesson.words, game.list, run) > 0 =>
       "{run} saves a little, but it’s in the way of something better. Flatten it."
     :flatten(run) => "{run} isn’t earning its place. Flatten it."

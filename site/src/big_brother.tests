@@ -33,3 +33,16 @@ test "there's no more to learn once the tablet is as short as the teacher's" {
   expect tab.texts(css(".speech"))
     == ["“I’ve nothing to teach you. The teacher’s own tablet is no shorter.”"]
 }
+
+test "a hint passes over two words that share other runs too" {
+  tab = open_tab("/?lesson=4")
+  invent(tab, "OUT ROW OUGH ROUT ROUGH ROUND")
+  tab.click("Ask an older pupil")
+
+  // THROUGH and THOUGH come first, but they also share OU, UG and GH.
+  expect tab.texts(css(".speech")) == ["“Look for 2 letters that THOUGH and THROW share.”"]
+  invent(tab, "TH")
+  tab.click("Hand it in")
+  expect tab.has_text(css(".judgment"), "108 letters in 76 marks")
+  expect tab.count(css(".judgment .seal.masterly")) == 1
+}

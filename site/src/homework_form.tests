@@ -83,6 +83,7 @@ test "a link that was cut short opens the form, to be mended" {
 test "a hint can point at a run that repeats within one word" {
   tab = open_tab("/?words=a,b,c,d,e,f,g,h,i,j,k,l,m,n,o,p,q,r,s,chachachacha")
   tab.click("Ask an older pupil")
-  expect tab.texts(css(".speech"))
-    == ["“Look for 3 letters that keep coming back in CHACHACHACHA.”"]
+
+  // HAC and ACH keep coming back too.
+  expect tab.texts(css(".speech")) == ["“Look at the first 3 letters of CHACHACHACHA.”"]
 }
