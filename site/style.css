@@ -184,8 +184,15 @@ dialog footer {
     display: contents;
   }
 
+  /* The tablet comes first, and then the signs, the hints and the word list. */
   .tablet-side > * {
     order: -1;
+  }
+
+  .lesson-side {
+    display: flex;
+    flex-direction: column-reverse;
+    order: 1;
   }
 }
 
