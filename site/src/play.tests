@@ -30,5 +30,7 @@ pub fn runs_listed(tab: BrowserTab) -> List<Text> { tab.texts(css(".meaning b"))
 // Whether each of these parts is drawn wholly above the next.
 pub fn are_stacked(tab: BrowserTab, selectors: Str) -> Bool {
   boxes = selectors.words().list().map(selector => tab.bounding_box(css(selector)))
-  every below in 1..boxes.size { boxes[below - 1].y + boxes[below - 1].height <= boxes[below].y }
+  every below in 1..boxes.size {
+    boxes[below - 1].y + boxes[below - 1].height <= boxes[below].y
+  }
 }
