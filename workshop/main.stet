@@ -1,10 +1,20 @@
-// Shows how the hasty pupil and the teacher do on the school's lessons.
-import /site/src/lessons { curriculum }
-import ./solvers
+// Prints the text of site/src/exercises.txt, which takes a few minutes in an optimized build.
+import random
+import /site/src/exercises { Difficulty, exercises_a_grade }
+import ./composer
 
 fn main() {
-  for lesson in curriculum {
-    hasty = solvers.hasty_pupil(lesson.words)
-    Console.print("{lesson.title}: {hasty.space}, {solvers.teacher(lesson.words, hasty).space}")
+  var dice = random.new(1)
+  drafts = composer.compose(exercises_a_grade, edit dice)
+  for difficulty in Difficulty.all {
+    // Each grade starts with the exercises that need the fewest signs.
+    graded = drafts
+      .filter(draft => draft.difficulty() == difficulty)
+      .sorted_by(draft => draft.teacher.runs.size)
+    for place, draft in graded {
+      Console.print(
+        "{difficulty.name}-{place + 1}: {draft.words.join(" ")} / {draft.teacher.runs.join(" ")}"
+      )
+    }
   }
 }
