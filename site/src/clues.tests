@@ -1,3 +1,4 @@
+import ./exercises { catalog }
 import ./lessons { curriculum, listed }
 
 fn said(run: Str, words: Str) -> Text { clue_to(run, listed(words)).put_in_words() }
@@ -39,7 +40,7 @@ fn readings(sentence: Str) -> List<Text> {
 }
 
 test "what's said about any of the teacher's signs fits that run and no other" {
-  for lesson in curriculum {
+  for lesson in curriculum + catalog.map(exercise => exercise.lesson) {
     for run in lesson.answer {
       expect Set.of(readings(clue_to(run, lesson.words).put_in_words())) == Set.of([run])
     }

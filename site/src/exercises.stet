@@ -1,4 +1,8 @@
-// The three hundred exercises.
+// The three hundred exercises. The workshop composed them once, and exercises.txt has the last
+// word on them now. Changing a line of it would change what an address means, and could take away
+// seals that were earned there.
+import ./lessons { Lesson, listed }
+import ./tablet { Tablet }
 
 // Players know these as grades. `spare` is how many more marks the clay holds than the teacher
 // needs.
@@ -9,3 +13,43 @@ pub table Difficulty | label: Str | spare: Int {
 }
 
 pub const exercises_a_grade = 100
+
+pub data Exercise { difficulty: Difficulty, number: Int, lesson: Lesson }
+
+const catalog_text: Str = embed "exercises.txt"
+
+// Each grade's exercises are in the order of their numbers.
+pub const catalog: List<Exercise> =
+  catalog_text.lines().map(line => read_line(line) else panic("exercises.txt has a broken line"))
+
+pub fn find(id: Str) -> Exercise? {
+  claim if result is some(found) { found.lesson.id == id and catalog.has(found) }
+  claim (result is none) == catalog.all(exercise => exercise.lesson.id != id)
+
+  catalog.first_where(exercise => exercise.lesson.id == id)
+}
+
+// A line has an id, the words and the teacher's signs, as in "easy-1: HILL CHILL … / CH ILL …".
+fn read_line(line: Str) -> Exercise? {
+  (id, some(rest)) = line.cut(':') else return none
+  (name, some(digits)) = id.cut('-') else return none
+  (word_text, some(answer_text)) = rest.cut('/') else return none
+  (difficulty, number) = (try Difficulty.from_name(name), try digits.to_int())
+  (words, answer) = (listed(word_text), listed(answer_text))
+  lesson = Lesson {
+    id,
+    title: "{difficulty.label} {number}",
+    remark: remark(difficulty),
+    capacity: Tablet(words, answer).space() + difficulty.spare,
+    words,
+    answer,
+  }
+
+  Exercise { difficulty, number, lesson }
+}
+
+table remark(difficulty: Difficulty) -> Str {
+  :easy     => "Take the biggest saving each time, and the gold seal is yours."
+  :middling => "Haste will make this fit, but the gold seal takes a second thought."
+  :hard     => "A hasty pupil runs out of clay here. Be ready to flatten."
+}

@@ -26,7 +26,7 @@ data Model {
 }
 
 // Tries every way to write the text.
-fn fewest(text: Str, runs: [Text]) -> Int {
+pub fn fewest(text: Str, runs: [Text]) -> Int {
   if text.is_empty() { return 0 }
   var rest = fewest(text[1..], runs)
   for run in runs {
@@ -36,11 +36,11 @@ fn fewest(text: Str, runs: [Text]) -> Int {
   rest + 1
 }
 
-fn without(runs: [Text], run: Str) -> List<Text> { runs.filter(other => other != run) }
+pub fn without(runs: [Text], run: Str) -> List<Text> { runs.filter(other => other != run) }
 
 fn Model.words(self, runs: [Text]) -> Int { @lesson.words.sum(word => fewest(word, runs)) }
 
-fn definitions(runs: [Text]) -> Int { runs.sum(run => 1 + fewest(run, without(runs, run))) }
+pub fn definitions(runs: [Text]) -> Int { runs.sum(run => 1 + fewest(run, without(runs, run))) }
 
 fn Model.space(self, runs: [Text]) -> Int { @words(runs) + definitions(runs) }
 
