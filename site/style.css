@@ -69,6 +69,10 @@ h1, h2, h3 {
   color: var(--gold);
 }
 
+.wrong-address {
+  margin: 0 0 1.75rem;
+}
+
 .desk {
   display: grid;
   grid-template: "lesson tablet bench" / minmax(19rem, 1fr) minmax(0, 1.65fr) minmax(18rem, 1fr);

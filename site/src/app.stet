@@ -42,6 +42,11 @@ view Page() {
       <Shelf/>
       <Help/>
     </header>
+    if game.source is :no_such_exercise {
+      <p class="alert warning wrong-address" role="alert">
+        "There’s no such exercise, so here is lesson 1."
+      </p>
+    }
     // The key gives each lesson a clean desk, with no dialog or hint left from another.
     <main class="desk" key={game.lesson.id}>
       <div class="lesson-side">

@@ -2,6 +2,7 @@
 import router
 import storage
 import extra/undo { History }
+import ./exercises { Exercise }
 import ./homework { Problem }
 import ./lessons { Lesson, curriculum }
 import ./satchel { Satchel }
@@ -9,7 +10,10 @@ import ./shapes { Shape }
 import ./signs { SignList }
 import ./tablet { Tablet }
 
-data Opened { lesson: Lesson, problem: Problem? = none }
+// What the address named. The last two are mistakes, for which a school lesson is opened instead.
+pub type Source = school | exercise(Exercise) | homework | broken_homework(Problem) | no_such_exercise
+
+data Opened { lesson: Lesson, source: Source }
 
 // The steps that were taken in this tab, and the signs that they led to.
 data Trail { history: History<SignList>, latest: SignList }
@@ -19,10 +23,14 @@ var trails = Map<Text, Trail>()
 live saved = storage.slot("satchel", Satchel(), from_text: satchel.from_text)
 
 // The address says which lesson is open, so that Back works and homework can be sent as a link.
-live opened = open(router.query("lesson"), router.query("words"))
+live opened = match router.query("exercise") {
+  some(id) => open_exercise(id)
+  none => open(router.query("lesson"), router.query("words"))
+}
 
 pub live lesson = @opened.lesson
-pub live broken_link = @opened.problem
+pub live source = @opened.source
+pub live broken_link: Problem? = if @source is :broken_homework(problem) { problem } else { none }
 pub live latest_homework = @saved.value.latest_homework
 pub live list = @saved.value.signs_for(@lesson.id)
 pub live tablet = Tablet(@lesson.words, @list.runs())
@@ -34,9 +42,14 @@ pub live can_redo = history_of(@trails.get(@lesson.id), @list).can_redo()
 
 fn open(id: Text?, words: Text?) -> Opened {
   numbered = curriculum.first_where(known => known.id == id) else curriculum[0]
-  text = words else return Opened { lesson: numbered }
-  own = homework.set_lesson(text) catch problem { return Opened { lesson: numbered, problem } }
-  Opened { lesson: own }
+  text = words else return Opened { lesson: numbered, source: :school }
+  own = homework.set_lesson(text) catch problem { return Opened { lesson: numbered, source: :broken_homework(problem) } }
+  Opened { lesson: own, source: :homework }
+}
+
+fn open_exercise(id: Str) -> Opened {
+  found = exercises.find(id) else return Opened { lesson: curriculum[0], source: :no_such_exercise }
+  Opened { lesson: found.lesson, source: :exercise(found) }
 }
 
 pub fn remember_homework(id: Text) { @saved.change(it => it.remember_homework(id)) }

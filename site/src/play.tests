@@ -34,3 +34,5 @@ pub fn are_stacked(tab: BrowserTab, selectors: Str) -> Bool {
     boxes[below - 1].y + boxes[below - 1].height <= boxes[below].y
   }
 }
+
+pub fn title(tab: BrowserTab) -> Text { tab.texts(css("#lesson-title")).join("") }

@@ -14,7 +14,7 @@ pub view Shelf() {
       class="plain shelved"
       aria-label="Set your own homework"
       data-tip="Set your own homework"
-      aria-current={if curriculum.has(game.lesson) { none } else { "page" }}
+      aria-current={if game.source is :homework { "page" } else { none }}
       on.click={@is_setting = true}
     >
       <Icon name={icons.plus}/>
