@@ -1,8 +1,10 @@
 // An exercise plays as a lesson does, and keeps its work to itself.
+import json
 import test_tabs { BrowserTab, css, open_tab, role }
 import ./exercises
 import ./lessons { Lesson }
 import ./play { forecast, invent, marks_drawn, runs_listed, title }
+import ./progress
 
 with test_tabs
 
@@ -96,4 +98,14 @@ test "an exercise's words, typed as homework, are a lesson of their own" {
   expect tab.is_visible("Hand it in") and tab.count(css(".seal")) == 0
   tab.back()
   expect tab.screen() == before
+}
+
+test "Next lesson goes round to the last exercise that has no seal, and then is gone" {
+  tab = open_tab("/")
+  tab.store(:local, "satchel", json.encode(progress.middling_but([7, 60])))
+  earn_seal(tab, "middling-60")
+  tab.click(css("dialog a", text: "Next lesson"))
+  expect title(tab) == "Middling 7" and tab.count(css("dialog")) == 0
+  earn_seal(tab, "middling-7")
+  expect tab.count(css("a, button", text: "Next lesson")) == 0
 }

@@ -14,7 +14,9 @@ pub table Difficulty | label: Str | spare: Int {
 
 pub const exercises_a_grade = 100
 
-pub data Exercise { difficulty: Difficulty, number: Int, lesson: Lesson }
+pub type Number = Int where 1 <= it <= exercises_a_grade
+
+pub data Exercise { difficulty: Difficulty, number: Number, lesson: Lesson }
 
 const catalog_text: Str = embed "exercises.txt"
 
@@ -34,7 +36,7 @@ fn read_line(line: Str) -> Exercise? {
   (id, some(rest)) = line.cut(':') else return none
   (name, some(digits)) = id.cut('-') else return none
   (word_text, some(answer_text)) = rest.cut('/') else return none
-  (difficulty, number) = (try Difficulty.from_name(name), try digits.to_int())
+  (difficulty, number) = (try Difficulty.from_name(name), try Number.of(try digits.to_int()))
   (words, answer) = (listed(word_text), listed(answer_text))
   lesson = Lesson {
     id,

@@ -5,6 +5,7 @@ import extra/undo { History }
 import ./exercises { Exercise }
 import ./homework { Problem }
 import ./lessons { Lesson, curriculum }
+import ./progress
 import ./satchel { Satchel }
 import ./shapes { Shape }
 import ./signs { SignList }
@@ -39,6 +40,11 @@ pub live grade = @lesson.grade(@space)
 pub live best = best_of(@lesson)
 pub live can_undo = history_of(@trails.get(@lesson.id), @list).can_undo()
 pub live can_redo = history_of(@trails.get(@lesson.id), @list).can_redo()
+
+pub live next_exercise: Exercise? = match @source {
+  :exercise(current) => progress.next_exercise(@saved.value, current, exercises.catalog)
+  else => none
+}
 
 fn open(id: Text?, words: Text?) -> Opened {
   numbered = curriculum.first_where(known => known.id == id) else curriculum[0]

@@ -66,9 +66,11 @@ view Reading(on.close) {
 }
 
 view NextLesson() {
-  next = @next_lesson else return
-
-  <a class="button primary" href="?lesson={next.id}">"Next lesson"</a>
+  if @next_lesson is some(next) {
+    <a class="button primary" href="?lesson={next.id}">"Next lesson"</a>
+  } else if game.next_exercise is some(next) {
+    <a class="button primary" href="?exercise={next.lesson.id}">"Next lesson"</a>
+  }
 }
 
 fn praise(marks_behind: Int) -> Text {

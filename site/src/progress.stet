@@ -1,0 +1,34 @@
+// How far a pupil has come, and what there is to do next.
+import ./exercises { Exercise, exercises_a_grade }
+import ./satchel { Satchel }
+
+// The next exercise of the same grade that has no seal, going round from the last to the first.
+pub fn next_exercise(work: Satchel, current: Exercise, all: [Exercise]) -> Exercise? {
+  claim (result is none) == not any other in all { is_left(work, current, other) }
+  claim if result is some(next) {
+    all.has(next) and is_left(work, current, next) and every other in all {
+      if is_left(work, current, other) {
+        not comes_sooner(other.number, next.number, current.number)
+      }
+    }
+  }
+
+  all
+    .filter(
+      other => other.difficulty == current.difficulty
+        and other.number != current.number
+        and work.best(other.lesson) is none
+    )
+    .min_by(other => (other.number - current.number).floor_mod(exercises_a_grade))
+}
+
+spec fn is_left(work: Satchel, current: Exercise, other: Exercise) -> Bool {
+  other.difficulty == current.difficulty
+    and other.number != current.number
+    and work.best(other.lesson) is none
+}
+
+// The numbers above `start` come first, in order, and then those below it.
+spec fn comes_sooner(a: Int, b: Int, start: Int) -> Bool {
+  if (a > start) == (b > start) { a < b } else { a > start }
+}
