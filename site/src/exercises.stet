@@ -24,6 +24,10 @@ const catalog_text: Str = embed "exercises.txt"
 pub const catalog: List<Exercise> =
   catalog_text.lines().map(line => read_line(line) else panic("exercises.txt has a broken line"))
 
+pub fn Difficulty.exercises(self) -> List<Exercise> {
+  catalog.filter(exercise => exercise.difficulty == self)
+}
+
 pub fn find(id: Str) -> Exercise? {
   claim if result is some(found) { found.lesson.id == id and catalog.has(found) }
   claim (result is none) == catalog.all(exercise => exercise.lesson.id != id)

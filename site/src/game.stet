@@ -5,7 +5,7 @@ import extra/undo { History }
 import ./exercises { Exercise }
 import ./homework { Problem }
 import ./lessons { Lesson, curriculum }
-import ./progress
+import ./progress { Standing }
 import ./satchel { Satchel }
 import ./shapes { Shape }
 import ./signs { SignList }
@@ -61,6 +61,8 @@ fn open_exercise(id: Str) -> Opened {
 pub fn remember_homework(id: Text) { @saved.change(it => it.remember_homework(id)) }
 
 pub fn best_of(shelved: Lesson) -> Int? { @saved.value.best(shelved) }
+
+pub fn standing_of(shelved: Lesson) -> Standing { progress.standing(@saved.value, shelved) }
 
 pub fn invent(run: Str) { change(it => it.invent(run)) }
 

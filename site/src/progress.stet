@@ -1,6 +1,26 @@
 // How far a pupil has come, and what there is to do next.
 import ./exercises { Exercise, exercises_a_grade }
+import ./lessons { Lesson }
 import ./satchel { Satchel }
+
+pub type Standing = untouched | begun | sealed | gold
+
+pub fn standing(work: Satchel, lesson: Lesson) -> Standing {
+  spec has_signs = work.signs_for(lesson.id).signs.size > 0
+  claim (result == :untouched) == (work.best(lesson) is none and not has_signs)
+  claim (result == :begun) == (work.best(lesson) is none and has_signs)
+  claim (result == :gold) == (work.best(lesson) is some(marks) and marks <= lesson.teachers_space())
+
+  match work.best(lesson) {
+    some(marks) => if lesson.grade(marks) == :masterly { :gold } else { :sealed }
+    none => if work.signs_for(lesson.id).signs.is_empty() { :untouched } else { :begun }
+  }
+}
+
+pub fn tally(standings: [Standing]) -> Text {
+  sealed = standings.count(one => one is :sealed | :gold)
+  "{sealed} of {standings.size} sealed, {standings.count(one => one == :gold)} gold"
+}
 
 // The next exercise of the same grade that has no seal, going round from the last to the first.
 pub fn next_exercise(work: Satchel, current: Exercise, all: [Exercise]) -> Exercise? {

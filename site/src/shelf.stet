@@ -2,6 +2,7 @@
 import icons { Icon }
 import ./game
 import ./homework_form { HomeworkForm }
+import ./house { TabletHouse }
 import ./lessons { Lesson, curriculum }
 import ./seal { Seal }
 
@@ -19,7 +20,17 @@ pub view Shelf() {
     >
       <Icon name={icons.plus}/>
     </button>
+    <button
+      class="plain shelved"
+      aria-label="The tablet house"
+      data-tip="The tablet house: exercises and homework"
+      aria-current={if game.source is :exercise(_) { "page" } else { none }}
+      on.click={house.open()}
+    >
+      <Icon name={icons.landmark}/>
+    </button>
   </nav>
+  <TabletHouse/>
   if @is_setting { <HomeworkForm on.close={@is_setting = false}/> }
 }
 

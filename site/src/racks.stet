@@ -1,0 +1,65 @@
+// The little tablets in the tablet house, each marked with how far it has come.
+import icons { Icon }
+import ./exercises { Difficulty, Exercise, exercises_a_grade }
+import ./game
+import ./progress { Standing }
+import ./seal { Seal }
+
+pub view ExerciseRack(difficulty: Difficulty, on.choose) {
+  <ul class="standings" aria-hidden="true">
+    for standing in Standing.all {
+      <li><Tile standing={standing}/>{standing.name}</li>
+    }
+    <li><Tile standing={:untouched} is_open={true}/>"open now"</li>
+  </ul>
+  <div class="rack">
+    for exercise in difficulty.exercises() key exercise.lesson.id {
+      <RackedExercise exercise={exercise} on.choose={on.choose()}/>
+    }
+  </div>
+}
+
+view RackedExercise(exercise: Exercise, on.choose) {
+  live standing = game.standing_of(exercise.lesson)
+  live is_open = exercise.lesson.id == game.lesson.id
+
+  <a
+    href="?exercise={exercise.lesson.id}"
+    aria-label="{exercise.lesson.title}, {@standing.name}"
+    aria-current={if @is_open { "page" } else { none }}
+    on.click={on.choose()}
+    on.keydown={move_focus(event, exercise.number - 1)}
+  >
+    <Tile standing={@standing} is_open={@is_open} text="{exercise.number}"/>
+  </a>
+}
+
+// Tab reaches every exercise, but the arrow keys, Home and End are quicker.
+fn move_focus(event: KeyEvent, from: Int) {
+  if event.alt or event.meta { return }  // With these, an arrow means Back or Forward.
+  columns = if Window.matches_media("(max-width: 34rem)") { 5 } else { 10 }  // As in racks.css.
+  to = match event.key {
+    "ArrowLeft" => from - 1
+    "ArrowRight" => from + 1
+    "ArrowUp" => from - columns
+    "ArrowDown" => from + columns
+    "Home" => 0
+    "End" => exercises_a_grade - 1
+    else => return
+  }
+
+  event.prevent_default()
+  if 0 <= to < exercises_a_grade { Window.focus_match(".rack a", to) }
+}
+
+view Tile(standing: Standing, is_open: Bool = false, text: Str = "") {
+  <span class="tile {standing.name}" class.open={is_open}>
+    {text}
+    match standing {
+      :untouched => {}
+      :begun => <Icon name={icons.pencil}/>
+      :sealed => <Seal grade={:fits}/>
+      :gold => <Seal grade={:masterly}/>
+    }
+  </span>
+}
