@@ -1,6 +1,7 @@
 // Handing in a tablet that fits, for the teacher to read back.
 import widgets/dialog { Dialog }
 import ./game
+import ./house
 import ./lessons { curriculum }
 import ./marks_view { MarksView }
 import ./seal { Seal }
@@ -14,6 +15,12 @@ pub view HandIn() {
   // Another tab can change the signs, and the teacher reads only the tablet that was handed in.
   task stop_reading_a_changed_tablet {
     restart on game.tablet.runs
+
+    @is_reading = false
+  }
+
+  task stop_reading_for_the_house {
+    run while house.is_open
 
     @is_reading = false
   }
@@ -70,6 +77,8 @@ view NextLesson() {
     <a class="button primary" href="?lesson={next.id}">"Next lesson"</a>
   } else if game.next_exercise is some(next) {
     <a class="button primary" href="?exercise={next.lesson.id}">"Next lesson"</a>
+  } else if game.lesson == curriculum.last() {
+    <button class="primary" on.click={house.open()}>"Next lesson"</button>
   }
 }
 

@@ -95,7 +95,7 @@ test "a shorter tablet earns the gold seal, which flattening doesn't take away" 
   expect tab.count(css(".hand-in .seal.masterly")) == 1
 }
 
-test "every lesson can be played to its gold seal, and the last leads nowhere" {
+test "every lesson can be played to its gold seal, and the last leads to the tablet house" {
   set_time_limit(120s)
   tab = open_tab("/")
   for lesson in curriculum {
@@ -105,7 +105,10 @@ test "every lesson can be played to its gold seal, and the last leads nowhere" {
     if lesson.id != "7" { tab.click(css("dialog a", text: "Next lesson")) }
   }
 
-  expect tab.count(css(".shelf .seal.masterly")) == 7 and not tab.is_visible("Next lesson")
+  expect tab.count(css(".shelf .seal.masterly")) == 7
+  tab.click("Back to the tablet")
+  tab.click("Next lesson")
+  expect tab.texts(css("dialog h2")) == ["The tablet house"]
 }
 
 fn saved_best(marks: Int) -> Text { `{"work":{"1":{"best":` + "{marks}" + "}}}" }

@@ -8,7 +8,7 @@ import ./game
 import ./progress
 import ./racks { ExerciseRack }
 
-var is_open = false
+pub var is_open = false
 
 pub fn open() { @is_open = true }
 

@@ -104,3 +104,34 @@ test "it works by keyboard, and the arrows follow the rows as they're drawn" {
   tab.press("enter")
   expect title(tab) == "Hard 3" and tab.is_focused("The tablet house")
 }
+
+fn is_on_screen(tab: BrowserTab, selector: Str) -> Bool {
+  box = tab.bounding_box(css(selector))
+  0.0 <= box.x and box.x + box.width <= 320.0 and 0.0 <= box.y and box.y + box.height <= 640.0
+}
+
+test "after lesson 7 it opens in place of the reading, and fits a small phone" {
+  set_time_limit(120s)
+  tab = play.open_still_tab("/?lesson=7")
+  tab.resize(320, 640)
+  expect is_on_screen(tab, ".shelf > :last-child")
+    and is_on_screen(tab, "[aria-label='How to play']")
+  invent(tab, "ON RE AT ENT ATE ION TENT ATION NOTION")
+  tab.click("Hand it in")
+  expect tab.has_text(css(".judgment"), "134 letters in 90 marks")
+  tab.click(css("dialog button", text: "Next lesson"))
+  expect tab.texts(css("dialog h2")) == ["The tablet house"] and is_on_screen(tab, ".house")
+  expect tab.is_focused(css("#house-title"))
+  for part in ["html", ".shelf", ".house", "[role=tablist]", "[role=tab]", ".standings", ".rack"] {
+    expect not tab.overflows_horizontally(css(part))
+  }
+
+  tab.focus("Easy 100, untouched")
+  expect is_on_screen(tab, ":focus") and is_on_screen(tab, "[aria-label=Close]")
+  tab.click("Close")
+  expect tab.count(css("dialog")) == 0 and tab.count(css(".hand-in:focus-within")) == 1
+  expect runs_listed(tab).size == 9
+  expect play.are_stacked(tab, ".tablet [aria-label=Undo] .signs>ul .big-brother .lesson")
+  tab.click("Undo")
+  expect runs_listed(tab).join(" ") == "ON RE AT ENT ATE ION TENT ATION"
+}
