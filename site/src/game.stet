@@ -12,7 +12,12 @@ import ./signs { SignList }
 import ./tablet { Tablet }
 
 // What the address named. The last two are mistakes, for which a school lesson is opened instead.
-pub type Source = school | exercise(Exercise) | homework | broken_homework(Problem) | no_such_exercise
+pub type Source =
+  | school
+  | exercise(Exercise)
+  | homework
+  | broken_homework(Problem)
+  | no_such_exercise
 
 data Opened { lesson: Lesson, source: Source }
 
@@ -49,7 +54,10 @@ pub live next_exercise: Exercise? = match @source {
 fn open(id: Text?, words: Text?) -> Opened {
   numbered = curriculum.first_where(known => known.id == id) else curriculum[0]
   text = words else return Opened { lesson: numbered, source: :school }
-  own = homework.set_lesson(text) catch problem { return Opened { lesson: numbered, source: :broken_homework(problem) } }
+  own = homework.set_lesson(text) catch problem {
+    return Opened { lesson: numbered, source: :broken_homework(problem) }
+  }
+
   Opened { lesson: own, source: :homework }
 }
 

@@ -8,9 +8,13 @@ import ./tablet { Tablet }
 data Work { list: SignList = SignList(), best: Int? = none }
 Work is Json
 
-// `work` is kept by the lesson's id, and `latest_homework` is the id of the last one that was set
-// here.
-pub type Satchel { work: Map<Text, Work> = Map(), pub readonly latest_homework: Text = "" }
+// `work` is kept by the lesson's id. `latest_homework` is the id of the last homework that was set
+// here, and `earlier_homework` has those before it.
+pub type Satchel {
+  work: Map<Text, Work> = Map(),
+  pub readonly latest_homework: Text = "",
+  earlier_homework: List<Text> = [],
+}
   // Handing in is the only way to earn or change a seal.
   claim every method except [hand_in] {
     every id: Text { @work_on(id).best == (old self).work_on(id).best }
@@ -18,6 +22,10 @@ pub type Satchel { work: Map<Text, Work> = Map(), pub readonly latest_homework: 
   // Nothing else that's saved costs a lesson its signs.
   claim every method except [keep_signs] {
     every id: Text { @signs_for(id) == (old self).signs_for(id) }
+  }
+  // Homework that has been set is never forgotten, and only setting it makes it so.
+  claim every method except [remember_homework] {
+    every id: Text { @was_set(id) == (old self).was_set(id) }
   }
 
 pub Satchel is Json
@@ -39,12 +47,31 @@ fn salvage(text: Str) -> Satchel? {
     work[lesson.name] = Work { list, best: lesson.value.at("best").as_int() }
   }
 
-  Satchel { work, latest_homework: saved.at("latest_homework").as_text() else "" }
+  var earlier_homework = List<Text>()
+  for entry in saved.at("earlier_homework").as_list() else json.no_items {
+    if entry.as_text() is some(id) { earlier_homework.push(id) }
+  }
+
+  Satchel { work, latest_homework: saved.at("latest_homework").as_text() else "", earlier_homework }
 }
 
 fn Satchel.work_on(self, id: Str) -> Work { @work.get(id) else Work {} }
 
-pub fn Satchel.remember_homework(edit self, id: Str) { @latest_homework = id }
+pub fn Satchel.was_set(self, id: Str) -> Bool {
+  not id.is_empty() and (id == @latest_homework or @earlier_homework.has(id))
+}
+
+pub fn Satchel.remember_homework(edit self, id: Str) {
+  require not id.is_empty()
+  claim every other: Text {
+    @was_set(other) == (other == id or (old self).was_set(other))
+  }
+
+  previous = replace(edit @latest_homework, id)
+  if not previous.is_empty() and not @earlier_homework.has(previous) {
+    @earlier_homework.push(previous)
+  }
+}
 
 pub fn Satchel.signs_for(self, id: Str) -> SignList { @work_on(id).list }
 
