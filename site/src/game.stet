@@ -38,6 +38,7 @@ pub live lesson = @opened.lesson
 pub live source = @opened.source
 pub live broken_link: Problem? = if @source is :broken_homework(problem) { problem } else { none }
 pub live latest_homework = @saved.value.latest_homework
+pub live saved_ids = @saved.value.ids()
 pub live list = @saved.value.signs_for(@lesson.id)
 pub live tablet = Tablet(@lesson.words, @list.runs())
 pub live space = @tablet.space()
@@ -71,6 +72,8 @@ pub fn remember_homework(id: Text) { @saved.change(it => it.remember_homework(id
 pub fn best_of(shelved: Lesson) -> Int? { @saved.value.best(shelved) }
 
 pub fn standing_of(shelved: Lesson) -> Standing { progress.standing(@saved.value, shelved) }
+
+pub fn is_listed(own: Lesson) -> Bool { progress.is_listed(@saved.value, own) }
 
 pub fn invent(run: Str) { change(it => it.invent(run)) }
 

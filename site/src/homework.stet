@@ -78,6 +78,12 @@ pub fn set_lesson(text: Str) -> Lesson {
   }
 }
 
+// Returns none for the id of a school lesson or an exercise, and for one that a save has garbled.
+pub fn from_id(id: Str) -> Lesson? {
+  lesson = set_lesson(id) catch _ { return none }
+  if lesson.id == id { lesson } else { none }
+}
+
 pub fn Problem.explain(self) -> Text {
   match self {
     :not_a_word(typed) =>

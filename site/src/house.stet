@@ -5,8 +5,12 @@ import widgets/dialog { Dialog }
 import widgets/tabs
 import ./exercises { Difficulty }
 import ./game
-import ./progress
-import ./racks { ExerciseRack }
+import ./racks { ExerciseRack, HomeworkRack, Tally }
+
+type Room = exercises(Difficulty) | homework
+
+const rooms: List<Room> =
+  Difficulty.all.map(difficulty => Room.exercises(difficulty)) + [Room.homework]
 
 pub var is_open = false
 
@@ -23,7 +27,11 @@ pub view TabletHouse() {
 }
 
 view Rooms(on.close) {
-  var room: Difficulty = if game.source is :exercise(current) { current.difficulty } else { :easy }
+  var room: Room = match game.source {
+    :exercise(current) => :exercises(current.difficulty)
+    :homework => :homework
+    else => :exercises(:easy)
+  }
 
   <Dialog class="house" aria-labelledby="house-title" on.close={on.close()}>
     <header>
@@ -35,19 +43,28 @@ view Rooms(on.close) {
     <tabs.Tabs
       id="rooms"
       aria-label="Your work"
-      items={Difficulty.all}
+      items={rooms}
       selected={@room}
       on.select={@room = value}
     >
-      view label(difficulty) {
-        <b>"{difficulty.label} "</b>
-        <small class="tally">
-          {progress.tally(
-            difficulty.exercises().map(exercise => game.standing_of(exercise.lesson))
-          )}
-        </small>
+      view label(labeled) {
+        match labeled {
+          :exercises(difficulty) => {
+            <b>"{difficulty.label} "</b>
+            <Tally lessons={difficulty.exercises().map(exercise => exercise.lesson)}/>
+          }
+          :homework => {
+            <b>"Homework "</b>
+            <small>"Yours and your friends’"</small>
+          }
+        }
       }
     </tabs.Tabs>
-    <tabs.Panel id="rooms"><ExerciseRack difficulty={@room} on.choose={on.close()}/></tabs.Panel>
+    <tabs.Panel id="rooms">
+      match @room {
+        :exercises(difficulty) => <ExerciseRack difficulty={difficulty} on.choose={on.close()}/>
+        :homework => <HomeworkRack on.choose={on.close()}/>
+      }
+    </tabs.Panel>
   </Dialog>
 }

@@ -22,6 +22,16 @@ pub fn tally(standings: [Standing]) -> Text {
   "{sealed} of {standings.size} sealed, {standings.count(one => one == :gold)} gold"
 }
 
+// Merely opening a friend's link doesn't put it in the tablet house.
+pub fn is_listed(work: Satchel, homework: Lesson) -> Bool {
+  claim result == (work.was_set(homework.id) or work.signs_for(homework.id).signs.size > 0 or work.best(homework) is not none)
+
+  // The house looks only among these ids, so it misses nothing.
+  claim if result { work.ids().has(homework.id) }
+
+  work.was_set(homework.id) or standing(work, homework) != :untouched
+}
+
 // The next exercise of the same grade that has no seal, going round from the last to the first.
 pub fn next_exercise(work: Satchel, current: Exercise, all: [Exercise]) -> Exercise? {
   claim (result is none) == not any other in all { is_left(work, current, other) }

@@ -86,6 +86,28 @@ a:hover .tile {
   border-radius: 0.35rem;
 }
 
+.homework a {
+  display: grid;
+  grid-template-columns: 2.4rem minmax(0, 1fr);
+  align-items: center;
+  gap: 0.9rem;
+  padding: 0.5rem 0.35rem;
+  outline-offset: 0;
+}
+
+.homework a:hover {
+  background: var(--secondary);
+}
+
+.homework b {
+  font: 700 1.05rem var(--font-heading);
+}
+
+.homework small {
+  display: block;
+  color: var(--faint);
+}
+
 /* The arrow keys go by this too, in racks.stet. */
 @media (max-width: 34rem) {
   .rack {

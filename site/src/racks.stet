@@ -2,6 +2,8 @@
 import icons { Icon }
 import ./exercises { Difficulty, Exercise, exercises_a_grade }
 import ./game
+import ./homework
+import ./lessons { Lesson }
 import ./progress { Standing }
 import ./seal { Seal }
 
@@ -50,6 +52,51 @@ fn move_focus(event: KeyEvent, from: Int) {
 
   event.prevent_default()
   if 0 <= to < exercises_a_grade { Window.focus_match(".rack a", to) }
+}
+
+pub view HomeworkRack(on.choose) {
+  // The teacher has to search each one afresh, so this is kept apart from what changes with a move.
+  live known = game.saved_ids.filter_map(id => homework.from_id(id)).sorted_by(own => own.words)
+  live listed = @known.filter(own => game.is_listed(own))
+
+  if @listed.is_empty() {
+    <p class="aside">"There’s no homework here yet. Set your own with + on the shelf."</p>
+  } else {
+    <p class="aside"><Tally lessons={@listed}/></p>
+    <div class="homework">
+      for lesson in @listed {
+        <RackedHomework
+          lesson={lesson}
+          has_namesake={@listed.count(other => other.words[..3] == lesson.words[..3]) > 1}
+          on.choose={on.choose()}
+        />
+      }
+    </div>
+  }
+}
+
+view RackedHomework(lesson: Lesson, has_namesake: Bool, on.choose) {
+  live standing = game.standing_of(lesson)
+  live is_open = lesson.id == game.lesson.id
+
+  <a
+    href="?words={lesson.id}"
+    aria-current={if @is_open { "page" } else { none }}
+    on.click={on.choose()}
+  >
+    <Tile standing={@standing} is_open={@is_open}/>
+    <span>
+      <b>"{lesson.words[..3].join(" ")} "</b>
+      if has_namesake { <small>"{lesson.words[3..].join(" ")} "</small> }
+      <small>
+        {@standing.name} if @is_open { ", open now" }
+      </small>
+    </span>
+  </a>
+}
+
+pub view Tally(lessons: List<Lesson>) {
+  <small class="tally">{progress.tally(lessons.map(lesson => game.standing_of(lesson)))}</small>
 }
 
 view Tile(standing: Standing, is_open: Bool = false, text: Str = "") {

@@ -73,6 +73,20 @@ pub fn Satchel.remember_homework(edit self, id: Str) {
   }
 }
 
+// Every id that anything is saved for, once each.
+pub fn Satchel.ids(self) -> List<Text> {
+  claim every id: Text {
+    if @was_set(id) or @work.has(id) { result.has(id) }
+  }
+
+  var found = @work.keys()
+  for id in @earlier_homework + [@latest_homework] {
+    if not id.is_empty() and not found.has(id) { found.push(id) }
+  }
+
+  found
+}
+
 pub fn Satchel.signs_for(self, id: Str) -> SignList { @work_on(id).list }
 
 pub fn Satchel.keep_signs(edit self, id: Str, list: SignList) {

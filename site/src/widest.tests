@@ -40,6 +40,10 @@ test "nothing is cut off or runs into its neighbor, on a small phone or a wide s
   expect too_narrow(tab) == []
   tab.press("escape")
 
+  tab.click("The tablet house")
+  expect tab.texts(css(".homework b")) == [words[..3].join(" ")] and too_narrow(tab) == []
+  tab.press("escape")
+
   tab.click("Set your own homework")
   tab.type("Your words", "W".repeat(40))
   tab.click("Cut the clay")
