@@ -69,6 +69,13 @@ h1, h2, h3 {
   color: var(--gold);
 }
 
+.exercise-name {
+  display: none;
+  flex-basis: 100%;
+  margin: 0.2rem 0 -0.4rem;
+  font: 700 1.15rem var(--font-heading);
+}
+
 .wrong-address {
   margin: 0 0 1.75rem;
 }
@@ -175,6 +182,10 @@ dialog footer {
 
   .masthead hgroup {
     flex-basis: 100%;
+  }
+
+  .exercise-name {
+    display: block;
   }
 
   .desk {

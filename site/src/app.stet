@@ -41,6 +41,10 @@ view Page() {
       </hgroup>
       <Shelf/>
       <Help/>
+      // On a phone the word list's title is a long way down, and the shelf has no place for it.
+      if game.source is :exercise(_) {
+        <p class="exercise-name" aria-hidden="true">{game.lesson.title}</p>
+      }
     </header>
     if game.source is :no_such_exercise {
       <p class="alert warning wrong-address" role="alert">

@@ -109,3 +109,13 @@ test "Next lesson goes round to the last exercise that has no seal, and then is 
   earn_seal(tab, "middling-7")
   expect tab.count(css("a, button", text: "Next lesson")) == 0
 }
+
+test "on a small phone, the longest exercise fits, and is named above its tablet" {
+  longest = exercises.catalog.max_by(one => one.lesson.letter_count()) else panic("there are none")
+  tab = open_tab("/?exercise={longest.lesson.id}")
+  tab.resize(320, 640)
+  expect tab.texts(css(".exercise-name")) == [longest.lesson.title]
+  expect play.are_stacked(tab, ".shelf .exercise-name .gauge .tablet")
+  expect not tab.overflows_horizontally(css("html"))
+    and not tab.overflows_horizontally(css(".lesson"))
+}
