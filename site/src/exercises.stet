@@ -1,7 +1,7 @@
 // The three hundred exercises. The workshop composed them once, and exercises.txt has the last
 // word on them now. Changing a line of it would change what an address means, and could take away
 // seals that were earned there.
-import ./lessons { Lesson, listed }
+import ./lessons { Lesson, curriculum, listed }
 import ./tablet { Tablet }
 
 // Players know these as grades. `spare` is how many more marks the clay holds than the teacher
@@ -23,6 +23,12 @@ const catalog_text: Str = embed "exercises.txt"
 // Each grade's exercises are in the order of their numbers.
 pub const catalog: List<Exercise> =
   catalog_text.lines().map(line => read_line(line) else panic("exercises.txt has a broken line"))
+
+// Work is saved by id. No two of these have the same one, or one that homework could have.
+const ids: List<Text> = curriculum.map(lesson => lesson.id) + catalog.map(one => one.lesson.id)
+const are_ids_apart: Bool = Set.of(ids).size == ids.size and ids.all(id => not id.has(','))
+
+claim are_ids_apart
 
 pub fn Difficulty.exercises(self) -> List<Exercise> {
   catalog.filter(exercise => exercise.difficulty == self)

@@ -63,6 +63,9 @@ pub fn set_lesson(text: Str) -> Lesson {
       == result.teachers_space() + (result.letter_count() - result.teachers_space()) / 8
   }
 
+  // Its work is saved under its own words. No school lesson or exercise has a comma in its id.
+  claim if succeeds { result.id == result.words.join(",") and result.id.has(',') }
+
   words = read_words(text)
   answer = search.good_signs(words).runs()
   space = Tablet(words, answer).space()

@@ -24,7 +24,10 @@ pub fn tally(standings: [Standing]) -> Text {
 
 // Merely opening a friend's link doesn't put it in the tablet house.
 pub fn is_listed(work: Satchel, homework: Lesson) -> Bool {
-  claim result == (work.was_set(homework.id) or work.signs_for(homework.id).signs.size > 0 or work.best(homework) is not none)
+  claim result
+    == (work.was_set(homework.id)
+      or work.signs_for(homework.id).signs.size > 0
+      or work.best(homework) is not none)
 
   // The house looks only among these ids, so it misses nothing.
   claim if result { work.ids().has(homework.id) }
