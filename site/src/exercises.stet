@@ -61,7 +61,7 @@ fn read_line(line: Str) -> Exercise? {
 }
 
 table remark(difficulty: Difficulty) -> Str {
-  :easy     => "Take the biggest saving each time, and the gold seal is yours."
+  :easy     => "Look for the biggest saving each time, and you won’t go far wrong."
   :middling => "Haste will make this fit, but the gold seal takes a second thought."
   :hard     => "A hasty pupil runs out of clay here. Be ready to flatten."
 }
