@@ -46,3 +46,13 @@ test "a hint passes over two words that share other runs too" {
   expect tab.has_text(css(".judgment"), "108 letters in 76 marks")
   expect tab.count(css(".judgment .seal.masterly")) == 1
 }
+
+test "a hint isn't carried over to a lesson that doesn't have its letters" {
+  tab = open_tab("/")
+  tab.click("Ask an older pupil")
+  tab.click("Lesson 2: The counting house")
+  tab.click("Ask an older pupil")
+
+  // ABLE and TABLE both save 22, and the advice takes the first in the teacher's list.
+  expect tab.texts(css(".speech")) == ["“Look for 4 letters that CABLE and PORTABLE share.”"]
+}
