@@ -7,7 +7,7 @@ A puzzle about having more homework than clay. Twenty words spill off a small ta
 - **Reshape** a sign by pressing its picture in the list, and draw your own wedges.
 - **Hand it in** once it fits, and the teacher reads it back. Match the teacher's own count for a gold seal.
 
-There are seven lessons, and **+** makes one from twenty words of your own, which its address shares with a friend. Your signs and seals are kept in the browser.
+There are seven lessons and three hundred exercises, and **+** makes a lesson from twenty words of your own, which its address shares with a friend. The **tablet house**, at the end of the shelf, has the exercises and all your homework. Your signs and seals are kept in the browser.
 
 It's written in Stet, whose pages are experimental, and it has been tried only in Chromium. It needs Node 22.15 or later to run, and Chromium for some of the tests.
 
@@ -48,6 +48,8 @@ The brief in SPEC.md left these open:
 - It shows each exercise as untouched, begun (it has signs but no seal), sealed or gold, and which is open now. A tally's "sealed" includes the gold ones.
 - It lists in the same way all homework that was set in this browser, or has signs or a seal here. So a friend's leaves the list if its last sign is flattened before it's sealed.
 - Homework is named by its first three words as they were given, and the list is in alphabetical order. Where two have the same name, the rest of their words are shown too.
+- Earlier versions remembered only the last homework that was set. So what they saved before that is listed only if it has signs or a seal.
+- It has a tab for each grade and one for homework, and starts at the one for what's open. Tab, the arrow keys, Home and End move among the exercises.
 - Opening it changes no signs, seals or undo.
 
 ## Known limits
@@ -71,6 +73,12 @@ These hold for any words and any signs, of every call that returns. The files ar
 - A count is too long exactly when it's more than the clay holds, and earns gold exactly when it fits and is no more than the teacher's signs take (`Lesson.grade`).
 - Handing in a tablet that's too long changes nothing. One that fits leaves the lesson's best at the lesser of its own count and the earlier best, and touches no signs and no other lesson. Saving signs or homework changes no best, and nothing but saving a lesson's signs changes them. A best is never more than the clay holds, or less than a mark for each word (`Satchel`). Reading a save back is only tested.
 - Homework that's accepted has the words that were given, which are 20 different ones of up to 14 letters. It doesn't fit in plain letters, and does fit with the teacher's signs, which are ones that a pupil could have. Its clay is the size given above (`set_lesson`). Splitting the text into words, and that the search finds signs when some would help, are only tested.
+- **Work on one lesson, exercise or homework can't be saved over another's.** Saving signs or handing in touches only the id that it's given (`Satchel`). No two lessons or exercises have the same id, none has an id that homework could have, and homework's id is its words (`are_ids_apart`, `set_lesson`). That the page passes the open lesson's id is only tested.
+- An id finds an exercise exactly when it's that exercise's own, letter for letter (`exercises.find`).
+- The clue behind a hint fits the run that it's for, and no other (`clue_to`). The sentence that's made from it is only tested.
+- The next exercise is the first of the same grade that has no seal, going round, and there's none exactly when all the others are sealed (`next_exercise`).
+- Untouched, begun, sealed and gold mean what the rules above say (`standing`). The tallies are only tested.
+- Homework that has been set is never forgotten (`Satchel`). It belongs in the house exactly when it was set here or has signs or a seal, and its id is then among those that the house looks through (`is_listed`). Turning those ids back into homework, and their order, are only tested.
 
 ## What's checked as it runs
 
@@ -80,6 +88,9 @@ These hold for any words and any signs, of every call that returns. The files ar
 ## What's only tested
 
 - **That the drawing can be read.** In Chromium, reader.tests reads the tablet as a player must, by where each mark lies and by each sign's wedges, and counts the marks that are off the ruled lines. That's done for all seven lessons, for twelve signs at once, on a phone, and after reshaping. The teacher's reading and the sign list are read in the same way.
+- **Every rule about the exercises' words, signs, clay and grades, on all three hundred.** exercises.tests counts with the plain model, and tries every run in the words for the hasty pupil and for each swap. It also follows the hints from his signs to gold, and keeps a digest of every address's words, clay and count.
+- That each hint for a teacher's sign, in every lesson and exercise, can be read in only one way.
+- Exercise addresses, what the tablet house shows, its keys, that opening it changes nothing, that it lists what the last version saved, and the order of things on a phone.
 - That marks keep their order and don't overlap, and that the slab lies under just those that fit, for every size of clay up to 280 marks.
 - **That the page passes the proved functions the right words and signs, and shows what they return.** model.tests plays each lesson beside a plain model, and after every move compares the counts, the forecast, each sign's worth, undo, handing in and the seals.
 - That each of the seven lessons can be played to a gold seal, and that following the hints gets there from generated lists of signs.
@@ -89,12 +100,17 @@ These hold for any words and any signs, of every call that returns. The files ar
 - That the style sheets give each pigment a color of its own, on which wedges stand out, and make the gold seal gold. No test sees the colors as they're drawn.
 - Dragging, tapping, scrolling and pinching; full storage; the teacher's praise; and the reasons given for a refusal.
 
+Two things have no test. The words were written and read over by hand, with no dictionary to check them against. And speed was measured by hand, in Chromium on a desktop machine, served locally: each exercise opened in under 0.2 s, and with all three hundred sealed the house opened in under 0.1 s. Its homework tab took 0.6 s for a hundred lists, since the teacher searches each afresh.
+
 ## The code
 
-The rules are in files with no vars or views: marks, spelling, tablet, signs, shapes, runs, layout, appraisal, advice, search, homework, lessons and satchel. The state is in game and stylus, and the rest are views, each with its own style sheet.
+The rules are in files with no vars or views: marks, spelling, tablet, signs, shapes, runs, layout, appraisal, advice, clues, search, homework, lessons, exercises, satchel and progress. The state is in game and stylus, and the rest are views, each with its own style sheet.
 
-It uses Stet's look, icons, dialog, tooltips, shortcuts and extra/undo. It leaves out these parts:
+The exercises are in site/src/exercises.txt, a line each. The program in workshop/ composed them from its vocabulary.txt, and isn't part of the page. Don't replace that file with a later run's, since players have seals and links for these.
+
+It uses Stet's look, icons, dialog, tabs, tooltips, shortcuts and extra/undo. It leaves out these parts:
 
 - extra/data_table and extra/sortable, since the signs are a short list whose order is set by the rules, and mustn't be sorted or dragged.
-- widgets/tabs, since each lesson has an address, and so the shelf is a row of links.
+- widgets/tabs for the shelf, since each lesson has an address, and so it's a row of links. The tablet house does use them.
+- widgets/list_keys, since it moves along one axis, and the exercises are a grid of links.
 - widgets/toasts, since each message belongs beside the control that it's about.
