@@ -78,7 +78,7 @@ These hold for any words and any signs, of every call that returns. The files ar
 - The clue behind a hint fits the run that it's for, and no other (`clue_to`). The sentence that's made from it is only tested.
 - The next exercise is the first of the same grade that has no seal, going round, and there's none exactly when all the others are sealed (`next_exercise`).
 - Untouched, begun, sealed and gold mean what the rules above say (`standing`). The tallies are only tested.
-- Homework that has been set is never forgotten (`Satchel`). It belongs in the house exactly when it was set here or has signs or a seal, and its id is then among those that the house looks through (`is_listed`). Turning those ids back into homework, and their order, are only tested.
+- No change to a save forgets homework that has been set (`Satchel`). It belongs in the house exactly when it was set here or has signs or a seal, and its id is then among those that the house looks through (`is_listed`). Turning those ids back into homework, and their order, are only tested.
 
 ## What's checked as it runs
 
@@ -100,7 +100,7 @@ These hold for any words and any signs, of every call that returns. The files ar
 - That the style sheets give each pigment a color of its own, on which wedges stand out, and make the gold seal gold. No test sees the colors as they're drawn.
 - Dragging, tapping, scrolling and pinching; full storage; the teacher's praise; and the reasons given for a refusal.
 
-Two things have no test. The words were written and read over by hand, with no dictionary to check them against. And speed was measured by hand, in Chromium on a desktop machine, served locally: each exercise opened in under 0.2 s, and with all three hundred sealed the house opened in under 0.1 s. Its homework tab took 0.6 s for a hundred lists, since the teacher searches each afresh.
+Two things have no test. That the words are everyday ones, rightly spelled, rests on a vocabulary that was written by hand, with no dictionary to check it against. And speed was measured by hand, in Chromium on a desktop machine, served locally: each exercise opened in under 0.2 s, and with all three hundred sealed the house opened in under 0.1 s. Its homework tab took 0.6 s for a hundred lists, since the teacher searches each afresh.
 
 ## The code
 
