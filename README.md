@@ -4,10 +4,10 @@ A puzzle about having more homework than clay. Twenty words spill off a small ta
 
 - **Invent** a sign by dragging across letters, in the word list or on the tablet. You can also tap the first and the last, or type them. The page says beforehand what the sign would save.
 - **Flatten** a sign that no longer earns its place. Undo, redo and hints are there too.
-- **Reshape** a sign by pressing its picture in the list, and draw your own wedges.
+- **Reshape** a sign by pressing its picture in the list, and draw your own wedges. The page remembers your drawing for the next time that you invent those letters.
 - **Hand it in** once it fits, and the teacher reads it back. Match the teacher's own count for a gold seal.
 
-There are seven lessons and three hundred exercises, and **+** makes a lesson from twenty words of your own, which its address shares with a friend. The **tablet house**, at the end of the shelf, has the exercises and all your homework. Your signs and seals are kept in the browser.
+There are seven lessons and three hundred exercises, and **+** makes a lesson from twenty words of your own, which its address shares with a friend. The **tablet house**, at the end of the shelf, has the exercises and all your homework. Your signs, drawings and seals are kept in the browser.
 
 It's written in Stet, whose pages are experimental, and it has been tried only in Chromium. It needs Node 22.15 or later to run, and Chromium for some of the tests.
 
@@ -20,7 +20,7 @@ It's written in Stet, whose pages are experimental, and it has been tried only i
 
 The brief in SPEC.md left these open:
 
-- A letter or a sign takes one mark. A definition takes one for its sign, plus those that spell it out. The strokes between words are free, and a word may run on to the next row.
+- A letter or a sign takes one mark. A definition takes one for its sign, plus those that spell it out. The strokes between words are free, and a word may run on to the next row. When there are signs, the stroke before the first word is a double one, which is free too.
 - The sign list is kept shortest first, and "earlier" means earlier in that list. So a definition can use any sign that fits inside it, whichever was invented first. Flattening a sign rewrites the definitions that used it.
 - A sign stands for 2 to 14 letters from A to Z, and a lesson can have 12 signs. A sign that wastes space is allowed.
 - A sign has 1 to 8 wedges, and no two signs may have the same wedges or the same pigment. The twelve stock shapes are kept for the signs that would be given them. A wedge that's hidden under a longer one doesn't make a new shape.
@@ -30,8 +30,19 @@ The brief in SPEC.md left these open:
 - Tabs share their signs, and each move is made on the latest that were saved. Undo lasts until the page is reloaded, or another tab changes that lesson's signs.
 - A click outside the homework form or a drawing does nothing. Cancel and Escape discard what's in them, and a drawing is also dropped if its sign or its lesson goes.
 - A hint to invent a sign fits one run only. It names two words that share no other run of that length, or one word in which no other comes back. Failing that, it says where in a word the letters are.
+- A hint to flatten a sign that saves anything gives the same number as the sign list.
 - On a phone, the signs, Undo and the hints come straight after the tablet, before the word list.
 - Work on one lesson, exercise or homework never changes another's signs or seal. An exercise's words, typed as homework, are a separate lesson with homework's clay.
+
+### Drawings
+
+- "Keep this shape" remembers the drawing for the sign's letters, in place of any earlier one, even if it wasn't changed. Cancel remembers nothing, and a shape from an earlier version is remembered only once it's kept again.
+- A sign that's invented for exactly those letters, in any lesson, exercise or homework, starts with that drawing. It has the pigment that it would have had anyway, and one Undo takes it back.
+- **Signs must still be told apart.** If the drawing looks like another sign in that list, or like the stock shape of another pigment, the new sign gets its stock wedges. The drawing stays remembered.
+- The picture beside Invent is the one that the new sign gets, even in a tab that slept through a change to that drawing. The exception is a tab that slept through a change to that lesson's signs: its move is made on the latest, where the pigment or the shape may be taken.
+- While a drawing is remembered for a sign's letters, reshaping it also offers "Forget my drawing", which forgets it and closes the dialog.
+- Tabs share their drawings. Flattening, Undo and Redo don't change what's remembered, and Undo and Redo bring signs back just as they were.
+- Remembering or forgetting changes no sign that already exists. Drawings never change a count, a seal or which signs can be invented.
 
 ### Exercises
 
