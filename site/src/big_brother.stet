@@ -33,9 +33,14 @@ pub view BigBrother() {
 fn put_in_words(said: Advice) -> Text {
   match said {
     :invent(run) => clues.clue_to(run, game.lesson.words).put_in_words()
-    :flatten(run) if appraisal.worth(game.lesson.words, game.list, run) > 0 =>
-      "{run} saves a little, but it’s in the way of something better. Flatten it."
-    :flatten(run) => "{run} isn’t earning its place. Flatten it."
+    :flatten(run) => {
+      worth = appraisal.worth(game.lesson.words, game.list, run)
+      if worth > 0 {
+        "{run} saves {worth}, but it’s in the way of something better. Flatten it."
+      } else {
+        "{run} isn’t earning its place. Flatten it."
+      }
+    }
     :nothing_to_add => "I’ve nothing to teach you. The teacher’s own tablet is no shorter."
   }
 }

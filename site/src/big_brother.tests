@@ -1,5 +1,5 @@
 import test_tabs { css, open_tab }
-import ./play { invent, runs_listed }
+import ./play { invent, marks_drawn, runs_listed }
 
 with test_tabs
 
@@ -23,7 +23,17 @@ test "a sign that saves marks can still be in the way" {
   // OW saves three marks here, but none of the teacher's other signs saves any while it stays.
   invent(tab, "ER IVER LLOW LOVER OW SWALLOW")
   tab.click("Ask an older pupil")
-  expect tab.has_text(css(".speech"), "OW saves a little, but it’s in the way")
+  expect tab.has_text(css(".speech"), "OW saves 3, but it’s in the way")
+}
+
+test "a hint to flatten gives the same number as the sign list" {
+  tab = open_tab("/?exercise=middling-44")
+  invent(tab, "CKLE STIC ING ICKLE")
+  tab.click("Ask an older pupil")
+  expect marks_drawn(tab) == 93
+  expect tab.texts(css(".speech"))
+    == ["“STIC saves 13, but it’s in the way of something better. Flatten it.”"]
+  expect tab.texts(css("li:has([aria-label='Flatten STIC']) .worth")) == ["saves 13"]
 }
 
 test "there's no more to learn once the tablet is as short as the teacher's" {
