@@ -12,13 +12,16 @@ data Seen { ink: Ink, box: BoundingBox }
 pub data Clay { signs: Map<Text, Text>, words: List<Text>, marks: Int, spilled: Int }
 
 // A word or a definition, from one divider to the next.
-data Line { marks: List<Ink> = [], is_definition: Bool = false }
+data Line { strokes: Int, marks: List<Ink> = [], is_definition: Bool = false }
 
 // Learns each sign from its definition, and then expands the words.
 pub fn read_tablet(tab: BrowserTab) -> Clay {
   seen = in_reading_order(letters_in(tab, ".marks text") + signs_in(tab, ".marks"))
   var signs = Map<Text, Text>(), words = List<Text>()
   for line in lines_of(tab, seen) {
+    // The only double stroke is the one between the last definition and the first word.
+    is_first_word = not line.is_definition and words.is_empty()
+    expect line.strokes == if is_first_word and not signs.is_empty() { 2 } else { 1 }
     if not line.is_definition {
       words.push(expand(line.marks, signs))
       continue
@@ -108,7 +111,8 @@ fn lines_of(tab: BrowserTab, marks: [Seen]) -> List<Line> {
   (dividers, arrows) = (boxes(tab, ".marks .divider"), boxes(tab, ".marks .means"))
   var lines = List<Line>()
   for mark in marks {
-    if dividers.any(divider => is_just_before(divider, mark.box)) { lines.push(Line {}) }
+    strokes = dividers.count(divider => is_just_before(divider, mark.box))
+    if strokes > 0 { lines.push(Line { strokes }) }
     edit line = lines[lines.size - 1]
     if arrows.any(arrow => is_just_before(arrow, mark.box)) {
       expect line.marks.size == 1
@@ -118,7 +122,8 @@ fn lines_of(tab: BrowserTab, marks: [Seen]) -> List<Line> {
     line.marks.push(mark.ink)
   }
 
-  expect lines.size == dividers.size and lines.count(line => line.is_definition) == arrows.size
+  expect lines.sum(line => line.strokes) == dividers.size
+  expect lines.count(line => line.is_definition) == arrows.size
   lines
 }
 

@@ -53,6 +53,13 @@
   opacity: 0.35;
 }
 
+/* These are pressed deeper, so that both still show on a phone. */
+.double .divider {
+  stroke: currentColor;
+  stroke-width: 1.2;
+  opacity: 1;
+}
+
 .band {
   fill: color-mix(in srgb, var(--pigment) 55%, white);
   opacity: 0.6;

@@ -12,6 +12,9 @@ const sign_size = 36.0
 
 live cells = layout.cells_of(game.tablet)
 
+// If there are definitions, a double stroke here shows where they end.
+live first_word_at = game.tablet.definition_space()
+
 // Two rows are kept free below the clay, for the button that hands it in.
 live height = layout.height(max(game.space, game.lesson.capacity + 2 * layout.columns))
 
@@ -69,10 +72,16 @@ view PlacedMark(cell: Cell, index: Int) {
       :letter(letter) => <text class="letter" x={cell_width / 2.0} y="34.5">"{Char(letter)}"</text>
       :sign(place) => <PressedSign sign={game.list.signs[place]}/>
     }
-    if cell.starts_line() {
-      <path class="divider" d="M-3.5 2h7l-2.3 8L0 {cell_height}L-1.2 10Z"/>
+    if index == @first_word_at and index > 0 {
+      <g class="double"><Divider x={-4.5}/><Divider x={4.5}/></g>
+    } else if cell.starts_line() {
+      <Divider x={0.0}/>
     }
   </g>
+}
+
+view Divider(x: F64) {
+  <path class="divider" d="M{x - 3.5} 2h7l-2.3 8L{x} {cell_height}L{x - 1.2} 10Z"/>
 }
 
 view PressedSign(sign: Sign) {

@@ -101,3 +101,18 @@ test "the tablet still reads back as signs are flattened, reshaped and brought b
   expect earlier.words == curriculum[0].words
   expect earlier.signs.values() == ["IN", "ING", "RING", "IGHT"]
 }
+
+test "a double stroke ends the definitions, is free, and shows as two on the narrowest phone" {
+  tab = open_still_tab("/")
+  tab.resize(320, 740)
+  doubled = ".cell:has(.double)"
+  expect tab.count(css(doubled)) == 0 and read_tablet(tab).marks == 106
+  invent(tab, "IGHT")
+  expect tab.texts(css(doubled)) == ["N"] and tab.count(css(".definition + {doubled}")) == 1
+  clay = read_tablet(tab)
+  expect clay.words[0] == "NIGHT" and clay.marks == 87
+  [left, right] = tab.bounding_boxes(css("{doubled} .divider")) else panic("it isn't two strokes")
+  expect not left.overlaps(right) and right.x - left.x >= 4.0
+  tab.click("Undo")
+  expect tab.count(css(doubled)) == 0
+}
