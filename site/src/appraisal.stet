@@ -1,5 +1,6 @@
 // What a sign is worth. That's always found by writing the whole tablet both ways, since one sign
 // can change how every other is used.
+import ./shapes { Shape }
 import ./signs { Refusal, Sign, SignList }
 import ./tablet { Tablet }
 
@@ -7,13 +8,13 @@ import ./tablet { Tablet }
 pub type Forecast = refused(Refusal) | change(sign: Sign, words: Int, definitions: Int)
 
 // What would come of inventing a sign for these letters.
-pub fn forecast(lesson: [Text], list: SignList, letters: Str) -> Forecast {
+pub fn forecast(lesson: [Text], list: SignList, letters: Str, drawing: Shape? = none) -> Forecast {
   // It's refused exactly when inventing would be, and for the same reason.
-  claim if result is :refused(refusal) { after_inventing(list, letters) == :refused(refusal) }
+  claim if result is :refused(refusal) { after_inventing(list, letters, drawing) == :refused(refusal) }
 
   // Otherwise it's the sign that inventing makes, and the change in each part and in the whole.
   claim if result is :change(sign, words, definitions) {
-    after_inventing(list, letters) is :invented(longer)
+    after_inventing(list, letters, drawing) is :invented(longer)
       and longer.signs.has(sign)
       and sign.run == letters
       and written(lesson, longer).word_space() == written(lesson, list).word_space() + words
@@ -22,14 +23,14 @@ pub fn forecast(lesson: [Text], list: SignList, letters: Str) -> Forecast {
   }
 
   claim if result is :change(_, words, definitions)
-      and after_inventing(list, letters) is :invented(longer) {
+      and after_inventing(list, letters, drawing) is :invented(longer) {
     if written(lesson, list).space() returns before {
       if written(lesson, longer).space() returns after { after == before + words + definitions }
     }
   }
 
   var longer = list
-  longer.invent(letters) catch refusal { return :refused(refusal) }
+  longer.invent(letters, drawing) catch refusal { return :refused(refusal) }
   sign = longer.get(letters) else panic("a sign that was invented is in the list")
   (now, then) = (Tablet(lesson, list.runs()), Tablet(lesson, longer.runs()))
   :change(
@@ -53,8 +54,8 @@ pub fn worth(lesson: [Text], list: SignList, run: Str) -> Int {
 // so that a slip there can't change what it's judged by.
 type Outcome = refused(Refusal) | invented(SignList)
 
-fn after_inventing(take list: SignList, letters: Str) -> Outcome {
-  list.invent(letters) catch refusal { return :refused(refusal) }
+fn after_inventing(take list: SignList, letters: Str, drawing: Shape?) -> Outcome {
+  list.invent(letters, drawing) catch refusal { return :refused(refusal) }
   :invented(list)
 }
 

@@ -71,7 +71,8 @@ pub fn SignList.has(self, run: Str) -> Bool {
 
 pub fn SignList.get(self, run: Str) -> Sign? { @signs.first_where(sign => sign.run == run) }
 
-pub fn SignList.invent(edit self, letters: Str) {
+// The new sign starts with `drawing` if it could be recut to that, and otherwise with stock wedges.
+pub fn SignList.invent(edit self, letters: Str, drawing: Shape? = none) {
   spec is_run = 2 <= letters.size <= longest_word and letters.bytes.all(c => c is 'A'..='Z')
   claim succeeds == (is_run and not old @has(letters) and old @signs.size < max_signs)
   claim if fails { identical(self, old self) }
@@ -85,6 +86,7 @@ pub fn SignList.invent(edit self, letters: Str) {
   proof stock_shapes_differ()
   place = @signs.find_where(sign => sign.run.size > run.size) else @signs.size
   @signs.insert(place, Sign { run, pigment: @free_pigment() })
+  if drawing is some(shape) { @recut(run, shape) }
 }
 
 pub fn SignList.flatten(edit self, run: Str) {

@@ -77,3 +77,28 @@ test "a wedge that's hidden under a longer one doesn't make a shape different" {
     expect list.signs[1].shape() == shape
   }
 }
+
+test "a sign starts with its drawing, in the pigment and the place that it would have had" {
+  var list = list_of(["AAA", "BBB"])
+  own: Shape = shapes.stock[0][..2]
+  list.invent("CC", own)
+  expect list.signs[0] == Sign { run: "CC", pigment: 2, own_shape: own }
+  expect list.signs[1..] == list_of(["AAA", "BBB"]).signs
+}
+
+test "a drawing that a sign can't have doesn't stop it being invented, with stock wedges" {
+  var list = list_of(["AA"])
+  own: Shape = shapes.stock[0][..2]
+  list.recut("AA", own)
+  var plain = copy list
+  plain.invent("BB")
+
+  // The first stock shape has a wedge from (0, 2) to (4, 2), which hides this one.
+  hidden = Wedge { head: Peg { x: 0, y: 2 }, tail: Peg { x: 1, y: 2 } }
+  nine: Shape = shapes.stock[0] + shapes.stock[7] + shapes.stock[8]
+  for drawing in [own.reversed(), own + [hidden], shapes.stock[0], shapes.stock[7], nine, []] {
+    var drawn = copy list
+    drawn.invent("BB", drawing)
+    expect drawn == plain
+  }
+}
