@@ -11,7 +11,7 @@ pub view Cutter(sign: Sign, on.close) {
   live is_taken = game.list.is_shape_taken(@shape, sign.run)
 
   fn keep() {
-    game.recut(sign.run, @shape)
+    game.keep_shape(sign.run, @shape)
     on.close()
   }
 

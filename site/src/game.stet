@@ -2,6 +2,7 @@
 import router
 import storage
 import extra/undo { History }
+import ./drawings { Drawings }
 import ./exercises { Exercise }
 import ./homework { Problem }
 import ./lessons { Lesson, curriculum }
@@ -27,6 +28,7 @@ data Trail { history: History<SignList>, latest: SignList }
 // Each lesson has its own.
 var trails = Map<Text, Trail>()
 live saved = storage.slot("satchel", Satchel(), from_text: satchel.from_text)
+live handwriting = storage.slot("drawings", Drawings(), from_text: drawings.from_text)
 
 // The address says which lesson is open, so that Back works and homework can be sent as a link.
 live opened = match router.query("exercise") {
@@ -75,11 +77,16 @@ pub fn standing_of(shelved: Lesson) -> Standing { progress.standing(@saved.value
 
 pub fn is_listed(own: Lesson) -> Bool { progress.is_listed(@saved.value, own) }
 
-pub fn invent(run: Str) { change(it => it.invent(run)) }
+pub fn drawing_for(run: Str) -> Shape? { @handwriting.value.get(run) }
+
+pub fn invent(run: Str, drawing: Shape?) { change(it => it.invent(run, drawing)) }
 
 pub fn flatten(run: Str) { change(it => it.flatten(run)) }
 
-pub fn recut(run: Str, shape: Shape) { change(it => it.recut(run, shape)) }
+pub fn keep_shape(run: Str, shape: Shape) {
+  change(it => it.recut(run, shape))
+  @handwriting.change(it => it.remember(run, shape))
+}
 
 pub fn flatten_all() { change(it => it = SignList()) }
 

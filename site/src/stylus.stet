@@ -19,7 +19,7 @@ var first_tap: Span? = none
 var pointed_at: Text? = none
 
 pub live letters: Text = @draft.trim().upper_ascii()
-pub live forecast = appraisal.forecast(game.lesson.words, game.list, @letters)
+pub live forecast = appraisal.forecast(game.lesson.words, game.list, @letters, game.drawing_for(@letters))
 
 // The run to light up, wherever it occurs.
 live spotlight: Text = @pointed_at else if @letters.size > 1 { @letters } else { "" }
@@ -45,8 +45,10 @@ pub fn write(text: Str) {
   @first_tap = none
 }
 
+// The sign gets the wedges that were shown for it, even if this tab slept through a newer drawing.
 pub fn invent() {
-  game.invent(@letters) catch _ { return }  // The forecast already says why it's refused.
+  :change(shown, _, _) = @forecast else return
+  game.invent(shown.run, shown.own_shape) catch _ { return }  // The forecast now says why.
   write("")
 }
 
