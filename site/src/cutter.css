@@ -36,3 +36,9 @@ circle:focus-visible {
 .wedge-count {
   text-align: center;
 }
+
+.memory {
+  margin-top: 0.9rem;
+  padding-top: 0.6rem;
+  border-top: 1px solid var(--line);
+}

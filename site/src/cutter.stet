@@ -15,6 +15,11 @@ pub view Cutter(sign: Sign, on.close) {
     on.close()
   }
 
+  fn forget() {
+    game.forget_drawing(sign.run)
+    on.close()
+  }
+
   // Unlike a Dialog, it stays open on a click outside, which would lose the drawing.
   <AlertDialog class="cutter" aria-labelledby="cutter-title" on.close={on.close()}>
     <h2 id="cutter-title">"Your sign for {sign.run}"</h2>
@@ -43,6 +48,11 @@ pub view Cutter(sign: Sign, on.close) {
         "Keep this shape"
       </button>
     </footer>
+    if game.drawing_for(sign.run) is not none {
+      <div class="tools memory">
+        <button class="ghost small" on.click={forget()}>"Forget my drawing"</button>
+      </div>
+    }
   </AlertDialog>
 }
 

@@ -24,3 +24,5 @@ fn salvage(text: Str) -> Drawings? {
 pub fn Drawings.get(self, run: Str) -> Shape? { @by_run.get(run) }
 
 pub fn Drawings.remember(edit self, run: Str, shape: Shape) { @by_run[run] = shape }
+
+pub fn Drawings.forget(edit self, run: Str) { _ = @by_run.swap_remove(run) }

@@ -88,6 +88,8 @@ pub fn keep_shape(run: Str, shape: Shape) {
   @handwriting.change(it => it.remember(run, shape))
 }
 
+pub fn forget_drawing(run: Str) { @handwriting.change(it => it.forget(run)) }
+
 pub fn flatten_all() { change(it => it = SignList()) }
 
 pub fn step_back() {

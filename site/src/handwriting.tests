@@ -139,6 +139,46 @@ test "Cancel remembers nothing, and neither Undo nor flattening forgets" {
   expect listed(tab, "ING") == hook and marks_drawn(tab) == 108
 }
 
+fn is_forgetting_offered(tab: BrowserTab, run: Str) -> Bool {
+  tab.click("Reshape {run}")
+  is_offered = tab.is_visible("Forget my drawing")
+  tab.click("Cancel")
+  is_offered
+}
+
+test "forgetting a drawing closes the dialog, and changes no sign" {
+  set_time_limit(120s)
+  tab = open_tab("/")
+  carry_post_to_easy_2(tab)
+  tab.click("Reshape IGHT")
+  tab.click("Forget my drawing")
+  expect tab.count(css("dialog")) == 0 and listed(tab, "IGHT") == post
+  expect not is_forgetting_offered(tab, "IGHT")
+  tab.visit("/")
+  expect listed(tab, "IGHT") == post and not is_forgetting_offered(tab, "IGHT")
+  tab.reload()
+  tab.visit("/?exercise=easy-3")
+  invent(tab, "IGHT")
+  expect listed(tab, "IGHT") == stock[0]
+}
+
+test "forgetting goes by the letters and not the sign's shape, and Undo doesn't take it back" {
+  set_time_limit(120s)
+  tab = open_tab("/")
+  invent(tab, "ING IGHT OUND")
+  keep(tab, "IGHT", post)
+  keep(tab, "ING", hook)
+  tab.click("Undo")
+  expect ["ING", "IGHT", "OUND"].map(run => is_forgetting_offered(tab, run)) == [true, true, false]
+  draw(tab, "ING", roof)
+  tab.click("Forget my drawing")
+  expect listed(tab, "ING") == stock[0]
+  tab.click("Redo")
+  expect listed(tab, "ING") == hook
+  tab.click("Undo")
+  expect ["ING", "IGHT"].map(run => is_forgetting_offered(tab, run)) == [false, true]
+}
+
 // The last version wrote this.
 const earlier_save = `{"work":{"1":{"list":{"signs":[{"run":"IGHT","pigment":0,"own_shape":`
   + `[{"head":{"x":2,"y":0},"tail":{"x":2,"y":4}}]}]}}},"latest_homework":"","earlier_homework":[]}`
