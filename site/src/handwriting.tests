@@ -16,7 +16,7 @@ fn wedge(row: Int, column: Int, to_row: Int, to_column: Int) -> Wedge {
 }
 
 // This leaves the dialog open.
-fn draw(tab: BrowserTab, run: Str, shape: Shape) {
+pub fn draw(tab: BrowserTab, run: Str, shape: Shape) {
   tab.click("Reshape {run}")
   tab.click("Smooth it over")
   for peg in shape.flat_map(one => [one.head, one.tail]) {

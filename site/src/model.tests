@@ -1,8 +1,10 @@
 // Plays the page beside a plain model of the rules, which shares no code with it.
 import random
 import test_tabs { BrowserTab, css, open_tab }
+import ./handwriting { hook, post, roof }
 import ./lessons { Lesson, curriculum }
 import ./play { forecast, marks_drawn, runs_listed }
+import ./shapes { Shape, stock }
 
 with test_tabs
 
@@ -11,19 +13,26 @@ type Move =
   | copy_teacher
   | flatten(Int)
   | flatten_all
+  | draw(Int, Shape)
+  | forget(Int)
   | undo
   | redo
   | reload
   | hand_in
 
-// `runs` are in the order that they were invented.
+data Invented { run: Text, pigment: Int, shape: Shape }
+
+// `signs` are in the order that they were invented.
 data Model {
   lesson: Lesson,
-  runs: List<Text> = [],
-  past: List<List<Text>> = [],
-  future: List<List<Text>> = [],
+  signs: List<Invented> = [],
+  past: List<List<Invented>> = [],
+  future: List<List<Invented>> = [],
   best: Int? = none,
+  drawings: Map<Text, Shape> = Map(),
 }
+
+fn Model.runs(self) -> List<Text> { @signs.map(sign => sign.run) }
 
 // Tries every way to write the text.
 pub fn fewest(text: Str, runs: [Text]) -> Int {
@@ -44,25 +53,55 @@ pub fn definitions(runs: [Text]) -> Int { runs.sum(run => 1 + fewest(run, withou
 
 fn Model.space(self, runs: [Text]) -> Int { @words(runs) + definitions(runs) }
 
-fn Model.change_to(edit self, runs: [Text]) {
-  @past.push(@runs)
+fn Model.change_to(edit self, signs: [Invented]) {
+  @past.push(@signs)
   @future.clear()
-  @runs = runs
+  @signs = signs
 }
 
-fn Model.can_hand_in(self) -> Bool { @space(@runs) < (@best else @lesson.capacity + 1) }
+fn Model.can_hand_in(self) -> Bool { @space(@runs()) < (@best else @lesson.capacity + 1) }
 
 fn Model.invent(edit self, tab: BrowserTab, run: Text) {
   tab.type("Invent a sign for", run)
-  is_refused = run.size < 2 or @runs.has(run) or @runs.size == 12
+  is_refused = run.size < 2 or @runs().has(run) or @signs.size == 12
   expect tab.is_disabled("Invent") == is_refused
   if is_refused { return }
 
-  longer = @runs + [run]
+  longer = @runs() + [run]
   expect forecast(tab)[..2].map(shown => shown.replace("−", "-").to_int())
-    == [@words(longer) - @words(@runs), definitions(longer) - definitions(@runs)]
+    == [@words(longer) - @words(@runs()), definitions(longer) - definitions(@runs())]
+
+  var pigment = 0
+  while @signs.any(sign => sign.pigment == pigment) { pigment += 1 }
+  shape = match @drawings.get(run) {
+    some(drawing) if not @signs.any(sign => sign.shape == drawing) => copy drawing
+    else => stock[pigment]
+  }
+
+  expect handwriting.offered(tab, run) == shape
   tab.click("Invent")
-  @change_to(longer)
+  @change_to(@signs + [Invented { run, pigment, shape }])
+}
+
+fn Model.draw(edit self, tab: BrowserTab, place: Int, shape: Shape) {
+  run = copy @signs[place].run
+  handwriting.draw(tab, run, shape)
+  is_taken = @signs.any(sign => sign.run != run and sign.shape == shape)
+  expect tab.is_disabled("Keep this shape") == is_taken
+  tab.click(if is_taken { "Cancel" } else { "Keep this shape" })
+  if is_taken { return }
+
+  @drawings[run] = shape
+  var reshaped = copy @signs
+  reshaped[place].shape = shape
+  if reshaped != @signs { @change_to(reshaped) }
+}
+
+fn Model.forget(edit self, tab: BrowserTab, run: Text) {
+  tab.click("Reshape {run}")
+  is_remembered = @drawings.swap_remove(run) is not none
+  expect tab.is_visible("Forget my drawing") == is_remembered
+  tab.click(if is_remembered { "Forget my drawing" } else { "Cancel" })
 }
 
 fn Model.play(edit self, tab: BrowserTab, move: Move) {
@@ -72,22 +111,24 @@ fn Model.play(edit self, tab: BrowserTab, move: Move) {
       @invent(tab, word[from % word.size..].first_bytes(length))
     }
     :copy_teacher => for run in copy @lesson.answer { @invent(tab, run) }
-    :flatten(number) => if not @runs.is_empty() {
-      run = @runs[number % @runs.size]
+    :flatten(number) => if not @signs.is_empty() {
+      run = @runs()[number % @signs.size]
       tab.click("Flatten {run}")
-      @change_to(without(@runs, run))
+      @change_to(@signs.filter(sign => sign.run != run))
     }
-    :flatten_all => if not @runs.is_empty() {
+    :draw(number, shape) => if not @signs.is_empty() { @draw(tab, number % @signs.size, shape) }
+    :forget(number) => if not @signs.is_empty() { @forget(tab, @runs()[number % @signs.size]) }
+    :flatten_all => if not @signs.is_empty() {
       tab.click("Flatten all")
       @change_to([])
     }
-    :undo => if @past.pop() is some(runs) {
+    :undo => if @past.pop() is some(signs) {
       tab.click("Undo")
-      @future.push(replace(edit @runs, runs))
+      @future.push(replace(edit @signs, signs))
     }
-    :redo => if @future.pop() is some(runs) {
+    :redo => if @future.pop() is some(signs) {
       tab.click("Redo")
-      @past.push(replace(edit @runs, runs))
+      @past.push(replace(edit @signs, signs))
     }
     :reload => {
       tab.reload()
@@ -98,21 +139,26 @@ fn Model.play(edit self, tab: BrowserTab, move: Move) {
       tab.click("Hand it in")
       expect tab.texts(css(".read")) == @lesson.words
       tab.click("Back to the tablet")
-      @best = @space(@runs)
+      @best = @space(@runs())
     }
   }
 }
 
 fn Model.expect_shown(self, tab: BrowserTab) {
-  (space, listed) = (@space(@runs), @runs.sorted_by(run => run.size))
+  (space, listed) = (@space(@runs()), @runs().sorted_by(run => run.size))
   expect runs_listed(tab) == listed and marks_drawn(tab) == space
   expect tab.count(css(".spilled")) == max(0, space - @lesson.capacity)
   expect tab.texts(css(".count b, .legend .key"))
-    == ["{space}", "Definitions {definitions(@runs)}", "Words {@words(@runs)}"]
-  expect tab.texts(css(".worth")) == listed.map(run => worth(@space(without(@runs, run)) - space))
+    == ["{space}", "Definitions {definitions(@runs())}", "Words {@words(@runs())}"]
+  expect tab.texts(css(".worth")) == listed.map(run => worth(@space(without(@runs(), run)) - space))
   for word in @lesson.words {
-    label = "{word}, {fewest(word, @runs).with_noun("mark", "marks")}"
+    label = "{word}, {fewest(word, @runs()).with_noun("mark", "marks")}"
     expect tab.is_visible(css("[aria-label='{label}']"))
+  }
+
+  for sign in @signs {
+    expect handwriting.listed(tab, sign.run) == sign.shape
+    expect tab.name_of(css(".recut .pigment-{sign.pigment}")) == "the sign for {sign.run}"
   }
 
   expect tab.is_enabled("Undo") == not @past.is_empty()
@@ -149,7 +195,7 @@ fn play_beside_model(lesson: Lesson, moves: [Move]) -> Model {
 
 // A tab is slow to open, so this plays one long game of each lesson and not hundreds of short ones.
 test "the page agrees with the model through random play" {
-  set_time_limit(120s)
+  set_time_limit(240s)
   number = each(0..curriculum.size)
   var dice = random.new(u64(number)), moves = List<Move>()
   for _ in 0..40 {
@@ -168,11 +214,33 @@ test "the page agrees with the model through random play" {
   _ = play_beside_model(curriculum[number], moves)
 }
 
+// There are few runs and fewer shapes, so that drawings are used again, and sometimes clash.
+test "the page agrees with the model through random play with drawings" {
+  set_time_limit(240s)
+  var dice = random.new(u64(each(0..3))), moves = List<Move>()
+  for _ in 0..40 {
+    moves.push(match dice.below(16) {
+      0..=2 => :copy_teacher
+      3..=7 => :draw(dice.below(12), [post, roof, hook][dice.below(3)])
+      8 => :forget(dice.below(12))
+      9 | 10 => :flatten(dice.below(12))
+      11 => :flatten_all
+      12 => :undo
+      13 => :redo
+      14 => :hand_in
+      else => :reload
+    })
+  }
+
+  expect not play_beside_model(curriculum[0], moves).drawings.is_empty()
+}
+
 test "the page agrees with the model through a game that has every kind of move" {
   set_time_limit(120s)
   model = play_beside_model(curriculum[0], [
     :pick(2, 0, 3), :copy_teacher, :hand_in, :pick(0, 0, 5), :hand_in, :undo, :undo, :redo,
-    :flatten(0), :hand_in, :flatten_all, :undo, :reload, :copy_teacher,
+    :flatten(0), :hand_in, :flatten_all, :undo, :reload, :copy_teacher, :draw(0, post),
+    :draw(1, hook), :forget(1), :flatten_all, :copy_teacher,
   ])
   expect model.best == 67
 }
@@ -180,5 +248,5 @@ test "the page agrees with the model through a game that has every kind of move"
 test "the page agrees with the model when the list is full" {
   set_time_limit(120s)
   picks = List.filled_by(16, line => Move.pick(line, 0, 4))
-  expect play_beside_model(curriculum[6], picks).runs.size == 12
+  expect play_beside_model(curriculum[6], picks).signs.size == 12
 }
