@@ -10,7 +10,9 @@ pub type Forecast = refused(Refusal) | change(sign: Sign, words: Int, definition
 // What would come of inventing a sign for these letters.
 pub fn forecast(lesson: [Text], list: SignList, letters: Str, drawing: Shape? = none) -> Forecast {
   // It's refused exactly when inventing would be, and for the same reason.
-  claim if result is :refused(refusal) { after_inventing(list, letters, drawing) == :refused(refusal) }
+  claim if result is :refused(refusal) {
+    after_inventing(list, letters, drawing) == :refused(refusal)
+  }
 
   // Otherwise it's the sign that inventing makes, and the change in each part and in the whole.
   claim if result is :change(sign, words, definitions) {
@@ -27,6 +29,11 @@ pub fn forecast(lesson: [Text], list: SignList, letters: Str, drawing: Shape? = 
     if written(lesson, list).space() returns before {
       if written(lesson, longer).space() returns after { after == before + words + definitions }
     }
+  }
+
+  // The page invents with the shape that it showed, and that makes the same signs.
+  claim if result is :change(sign, _, _) {
+    after_inventing(list, letters, sign.own_shape) == after_inventing(list, letters, drawing)
   }
 
   var longer = list
@@ -48,6 +55,15 @@ pub fn worth(lesson: [Text], list: SignList, run: Str) -> Int {
   var shorter = list
   shorter.flatten(run)
   Tablet(lesson, shorter.runs()).space() - Tablet(lesson, list.runs()).space()
+}
+
+// A drawing changes nothing but wedges: not a refusal, a pigment, or the runs that are counted.
+pub proof fn drawings_are_only_for_show(list: SignList, letters: Str, drawing: Shape) {
+  claim match (after_inventing(list, letters, drawing), after_inventing(list, letters, none)) {
+    (:invented(drawn), :invented(plain)) => drawn.runs() == plain.runs()
+      and drawn.signs.map(sign => sign.pigment) == plain.signs.map(sign => sign.pigment)
+    (drawn, plain) => drawn == plain
+  }
 }
 
 // The rest is for the claims, which can't call a method that edits. The code above doesn't use it,

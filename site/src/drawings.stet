@@ -6,7 +6,11 @@ import ./shapes { Shape }
 pub type Drawings { by_run: Map<Text, Shape> = Map() }
 pub Drawings is Json
 
-pub fn Drawings.new() -> Drawings { Drawings {} }
+pub fn Drawings.new() -> Drawings {
+  claim every run: Text { result.get(run) is none }
+
+  Drawings {}
+}
 
 // A drawing that can't be read is left out, so that it doesn't cost the pupil all the rest.
 pub fn from_text(text: Str) -> Drawings? { json.try_decode<Drawings>(text) else try salvage(text) }
@@ -23,6 +27,16 @@ fn salvage(text: Str) -> Drawings? {
 
 pub fn Drawings.get(self, run: Str) -> Shape? { @by_run.get(run) }
 
-pub fn Drawings.remember(edit self, run: Str, shape: Shape) { @by_run[run] = shape }
+pub fn Drawings.remember(edit self, run: Str, shape: Shape) {
+  claim @get(run) == shape
+  claim every other: Text { other == run or @get(other) == (old self).get(other) }
 
-pub fn Drawings.forget(edit self, run: Str) { _ = @by_run.swap_remove(run) }
+  @by_run[run] = shape
+}
+
+pub fn Drawings.forget(edit self, run: Str) {
+  claim @get(run) is none
+  claim every other: Text { other == run or @get(other) == (old self).get(other) }
+
+  _ = @by_run.swap_remove(run)
+}

@@ -78,6 +78,20 @@ pub fn SignList.invent(edit self, letters: Str, drawing: Shape? = none) {
   claim if fails { identical(self, old self) }
   claim if succeeds { @has(letters) and @signs.size == old @signs.size + 1 }
   claim every sign in old @signs { @signs.has(sign) }
+
+  // The new sign has the drawing exactly when it may have it.
+  claim if succeeds {
+    every sign in @signs {
+      if sign.run == letters {
+        if drawing is some(shape) and may_have(old @signs, sign, shape) {
+          sign.own_shape == shape
+        } else {
+          sign.own_shape is none
+        }
+      }
+    }
+  }
+
   claim never panics
 
   run = read_run(letters)

@@ -19,7 +19,9 @@ var first_tap: Span? = none
 var pointed_at: Text? = none
 
 pub live letters: Text = @draft.trim().upper_ascii()
-pub live forecast = appraisal.forecast(game.lesson.words, game.list, @letters, game.drawing_for(@letters))
+
+pub live forecast =
+  appraisal.forecast(game.lesson.words, game.list, @letters, game.drawing_for(@letters))
 
 // The run to light up, wherever it occurs.
 live spotlight: Text = @pointed_at else if @letters.size > 1 { @letters } else { "" }
