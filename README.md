@@ -80,7 +80,9 @@ These hold for any words and any signs, of every call that returns. The files ar
 - The layout has exactly those marks, in order: each sign and its definition, and then the words. Each sign's definition and each word starts with a divider, and each mark is tied to the letters that it stands for (`cells_of`). Where a mark is placed is only tested.
 - No two signs have the same wedges or the same pigment, each has 1 to 8 wedges, and none has another pigment's stock shape (`SignList`). That a wedge hidden under a longer one is seen through is only tested.
 - Inventing succeeds exactly when the letters are a valid, new run and the list has room. It keeps the other signs, and never panics. Flattening removes just its sign. Reshaping gives the sign its new shape, unless that's blank, has over 8 wedges or looks like one that's taken, and changes nothing else (`SignList`).
-- The forecast is the sign that inventing then makes, and the change in the words, the definitions and the total. It's a refusal exactly when inventing is, for the same reason. A sign's worth is the change that flattening it then makes (`forecast`, `worth`).
+- A new sign starts with the drawing that it's given, exactly when it could be reshaped to that, and otherwise has stock wedges (`SignList.invent`). A drawing never changes whether it can be invented, any pigment, or the runs that the tablet is written and counted with (`drawings_are_only_for_show`).
+- Remembering a drawing replaces the one for just those letters, and forgetting removes just that one (`Drawings`). That the page does so at the right moments, and looks up the right letters, is only tested.
+- The forecast is the sign that inventing then makes in the same list, with its wedges and pigment, and the change in the words, the definitions and the total. It's a refusal exactly when inventing is, for the same reason. A sign's worth is the change that flattening it then makes (`forecast`, `worth`).
 - A count is too long exactly when it's more than the clay holds, and earns gold exactly when it fits and is no more than the teacher's signs take (`Lesson.grade`).
 - Handing in a tablet that's too long changes nothing. One that fits leaves the lesson's best at the lesser of its own count and the earlier best, and touches no signs and no other lesson. Saving signs or homework changes no best, and nothing but saving a lesson's signs changes them. A best is never more than the clay holds, or less than a mark for each word (`Satchel`). Reading a save back is only tested.
 - Homework that's accepted has the words that were given, which are 20 different ones of up to 14 letters. It doesn't fit in plain letters, and does fit with the teacher's signs, which are ones that a pupil could have. Its clay is the size given above (`set_lesson`). Splitting the text into words, and that the search finds signs when some would help, are only tested.
@@ -94,28 +96,30 @@ These hold for any words and any signs, of every call that returns. The files ar
 ## What's checked as it runs
 
 - Saved signs are held to the rules of `SignList` as they're read. A list that breaks them is left out, as is any other part that can't be read, and the rest is used. The next save keeps a copy of the text under `satchel.replaced`, or under `satchel.unread` if none of it could be read.
+- Drawings are saved apart from the signs and seals, under `drawings`, and read in the same way: one that can't be read is left out, and the rest are used.
 - A saved best outside the range above is ignored. One inside it is believed, since the signs that earned it aren't kept.
 
 ## What's only tested
 
-- **That the drawing can be read.** In Chromium, reader.tests reads the tablet as a player must, by where each mark lies and by each sign's wedges, and counts the marks that are off the ruled lines. That's done for all seven lessons, for twelve signs at once, on a phone, and after reshaping. The teacher's reading and the sign list are read in the same way.
+- **That the drawing can be read.** In Chromium, reader.tests reads the tablet as a player must, by where each mark lies and by each sign's wedges, and counts the marks that are off the ruled lines. It expects one double stroke, before the first word, exactly when there are signs. That's done for all seven lessons, for twelve signs at once, on a phone, and after reshaping. The teacher's reading and the sign list are read in the same way.
 - **Every rule about the exercises' words, signs, clay and grades, on all three hundred.** exercises.tests counts with the plain model, and tries every run in the words for the hasty pupil and for each swap. It also follows the hints from his signs to gold, and keeps a digest of every address's words, clay and count.
 - That each hint for a teacher's sign, in every lesson and exercise, can be read in only one way.
 - Exercise addresses, what the tablet house shows, its keys, that opening it changes nothing, that it lists what the last version saved, and the order of things on a phone.
 - That marks keep their order and don't overlap, and that the slab lies under just those that fit, for every size of clay up to 280 marks.
-- **That the page passes the proved functions the right words and signs, and shows what they return.** model.tests plays each lesson beside a plain model, and after every move compares the counts, the forecast, each sign's worth, undo, handing in and the seals.
+- **That the page passes the proved functions the right words and signs, and shows what they return.** model.tests plays each lesson beside a plain model, and after every move compares the counts, the forecast, each sign's worth, wedges and pigment, undo, handing in and the seals. In lesson 1 it also keeps and forgets drawings.
+- That drawings carry over to other lessons, exercises, homework and tabs, that Undo, Redo and flattening leave them alone, and that a shape which the last version saved still opens.
 - That each of the seven lessons can be played to a gold seal, and that following the hints gets there from generated lists of signs.
 - That every move builds on another tab's save, even one that this tab slept through, and that damage to one part of a save spares the rest.
 - That no dialog, hint or highlight is left over from another lesson or a sign that has gone.
 - That the widest words aren't cut off, on screens from 320 to 1280 pixels wide.
 - That the style sheets give each pigment a color of its own, on which wedges stand out, and make the gold seal gold. No test sees the colors as they're drawn.
-- Dragging, tapping, scrolling and pinching; full storage; the teacher's praise; and the reasons given for a refusal.
+- Dragging, tapping, scrolling and pinching; full storage; the teacher's praise; the number in a hint; and the reasons given for a refusal.
 
-Two things have no test. That the words are everyday ones, rightly spelled, rests on a vocabulary that was written by hand, with no dictionary to check it against. And speed was measured by hand, in Chromium on a desktop machine, served locally: each exercise opened in under 0.2 s, and with all three hundred sealed the house opened in under 0.1 s. Its homework tab took 0.6 s for a hundred lists, since the teacher searches each afresh.
+Two things have no test. That the words are everyday ones, rightly spelled, rests on a vocabulary that was written by hand, with no dictionary to check it against. And speed was measured by hand, in Chromium on a desktop machine, served locally: each exercise opened in under 0.2 s, and with all three hundred sealed the house opened in under 0.1 s. Its homework tab took 0.6 s for a hundred lists, since the teacher searches each afresh. With twelve drawn signs of eight wedges in every exercise, and 3,600 drawings remembered, an exercise opened in under 0.5 s, and inventing or keeping a shape took under 0.3 s.
 
 ## The code
 
-The rules are in files with no vars or views: marks, spelling, tablet, signs, shapes, runs, layout, appraisal, advice, clues, search, homework, lessons, exercises, satchel and progress. The state is in game and stylus, and the rest are views, each with its own style sheet.
+The rules are in files with no vars or views: marks, spelling, tablet, signs, shapes, drawings, runs, layout, appraisal, advice, clues, search, homework, lessons, exercises, satchel and progress. The state is in game and stylus, and the rest are views, each with its own style sheet.
 
 The exercises are in site/src/exercises.txt, a line each. The program in workshop/ composed them from its vocabulary.txt, and isn't part of the page. Don't replace that file with a later run's, since players have seals and links for these.
 
