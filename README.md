@@ -71,27 +71,42 @@ The brief in SPEC.md left these open:
 
 ## What's proved
 
-These hold for any words and any signs, of every call that returns. The files are in site/src. No proof covers a view, so each stops at the values that the page is given to draw.
+These hold for any words and any signs, whenever the code gives an answer. The names in parentheses say where to find the claims, in site/src.
 
-- **Expanding the signs gives back the lesson, letter for letter,** for a reader who has only the marks on the tablet (`Tablet.read_back`).
-- **Each word is written with the fewest marks.** No other way to write it with the current signs is shorter, and it's never longer than its plain letters (`spell`, `Tablet`).
-- **No sign depends on itself.** Each has one definition, which uses only letters and earlier signs, and as few of them as it can (`Tablet`). No run of letters has two signs (`SignList`).
-- **Definitions count toward the space.** It's one mark for each sign, plus the marks of the definitions and of the words (`Tablet.space`).
-- The layout has exactly those marks, in order: each sign and its definition, and then the words. Each sign's definition and each word starts with a divider, and each mark is tied to the letters that it stands for (`cells_of`). Where a mark is placed is only tested.
-- No two signs have the same wedges or the same pigment, each has 1 to 8 wedges, and none has another pigment's stock shape (`SignList`). That a wedge hidden under a longer one is seen through is only tested.
-- Inventing succeeds exactly when the letters are a valid, new run and the list has room. It keeps the other signs, and never panics. Flattening removes just its sign. Reshaping gives the sign its new shape, unless that's blank, has over 8 wedges or looks like one that's taken, and changes nothing else (`SignList`).
-- A new sign starts with the drawing that it's given, exactly when it could be reshaped to that, and otherwise has stock wedges (`SignList.invent`). A drawing never changes whether it can be invented, any pigment, or the runs that the tablet is written and counted with (`drawings_are_only_for_show`).
-- Remembering a drawing replaces the one for just those letters, and forgetting removes just that one (`Drawings`). That the page does so at the right moments, and looks up the right letters, is only tested.
-- The forecast is the sign that inventing then makes in the same list, with its wedges and pigment, and the change in the words, the definitions and the total. It's a refusal exactly when inventing is, for the same reason. A sign's worth is the change that flattening it then makes (`forecast`, `worth`).
-- A count is too long exactly when it's more than the clay holds, and earns gold exactly when it fits and is no more than the teacher's signs take (`Lesson.grade`).
-- Handing in a tablet that's too long changes nothing. One that fits leaves the lesson's best at the lesser of its own count and the earlier best, and touches no signs and no other lesson. Saving signs or homework changes no best, and nothing but saving a lesson's signs changes them. A best is never more than the clay holds, or less than a mark for each word (`Satchel`). Reading a save back is only tested.
-- Homework that's accepted has the words that were given, which are 20 different ones of up to 14 letters. It doesn't fit in plain letters, and does fit with the teacher's signs, which are ones that a pupil could have. Its clay is the size given above (`set_lesson`). Splitting the text into words, and that the search finds signs when some would help, are only tested.
-- **Work on one lesson, exercise or homework can't be saved over another's.** Saving signs or handing in touches only the id that it's given (`Satchel`). No two lessons or exercises have the same id, none has an id that homework could have, and homework's id is its words (`are_ids_apart`, `set_lesson`). That the page passes the open lesson's id is only tested.
-- An id finds an exercise exactly when it's that exercise's own, letter for letter (`exercises.find`).
-- The clue behind a hint fits the run that it's for, and no other (`clue_to`). The sentence that's made from it is only tested.
-- The next exercise is the first of the same grade that has no seal, going round, and there's none exactly when all the others are sealed (`next_exercise`).
+**The proofs cover the rules, and not the page around them.** It's only tested that the page applies each rule to the right lesson and letters, and draws the answer. The same goes for Undo and Redo, for saving to the browser and reading that back, and for sharing work between tabs.
+
+### The tablet
+
+- **Expanding the signs gives back the lesson, letter for letter,** for a reader who has only the marks on the tablet (`Tablet`, `Tablet.read_back`).
+- **Each word is written with the fewest marks** that the current signs allow, and never with more than it has letters (`spell`, `Tablet`).
+- **No sign depends on itself.** Each has one definition, which uses only letters and earlier signs, and as few of them as it can (`Tablet`).
+- **Definitions count toward the space.** The count is one mark for each sign, plus the marks of the definitions and of the words (`Tablet.space`).
+- The marks to be drawn are exactly those, in order: each sign with its definition, and then the words. A stroke comes before each sign that's defined and each word, and picking a mark picks the letters that it stands for (`cells_of`). Where the marks lie, and which stroke is double, are only tested.
+
+### Signs and drawings
+
+- A sign can be invented exactly when it's for 2 to 14 letters from A to Z that have no sign yet, and the list has fewer than 12. Inventing keeps the other signs, and can't crash. Flattening removes just its sign (`SignList`).
+- No two signs in a list have the same letters, the same wedges or the same pigment. Each has 1 to 8 wedges, and none has another pigment's stock shape (`SignList`).
+- Reshaping changes that sign's wedges and nothing else. It's refused exactly when the shape is blank, has over 8 wedges, or looks like another sign or another pigment's stock shape (`SignList.recut`). Shapes with the same wedges always count as looking alike. Which others do is only tested: both that a hidden wedge is seen through, and that a new shape isn't refused.
+- A new sign starts with your drawing exactly when it could be reshaped to that, and otherwise has stock wedges (`SignList.invent`). The drawing makes no difference to whether it can be invented, to any pigment or to the count (`drawings_are_only_for_show`).
+- Remembering or forgetting a drawing affects only the drawing for those letters (`Drawings`).
+- What's promised beside Invent comes true, if the signs haven't changed meanwhile: the new sign's wedges and pigment, the marks that it saves or wastes, or the reason that it's refused (`forecast`).
+- What the list says that a sign saves or wastes is exactly the difference that flattening it makes (`worth`).
+
+### Seals and progress
+
+- A tablet is too long exactly when it has more marks than the clay holds. It earns gold exactly when it fits and is no longer than the teacher's (`Lesson.grade`). That every lesson and exercise can be played to gold is only tested.
+- Handing in a tablet that's too long changes nothing. If it fits, the lesson keeps the lower of that count and its earlier best. Nothing but handing in changes a best, and none is more than the clay holds or less than a mark for each word (`Satchel`).
+- **Each lesson, exercise and homework has its own signs and seal.** No two are saved under the same name, and changing one's signs or handing it in touches no other. Handing in or setting homework changes no signs (`Satchel`, `are_ids_apart`, `set_lesson`).
+- An exercise is found exactly when its name, such as `hard-12`, is given letter for letter (`exercises.find`).
+- The next exercise is the first after this one in its grade that has no seal, going round from 100 to 1. There's none exactly when all the others are sealed (`next_exercise`).
 - Untouched, begun, sealed and gold mean what the rules above say (`standing`). The tallies are only tested.
-- No change to a save forgets homework that has been set (`Satchel`). It belongs in the house exactly when it was set here or has signs or a seal, and its id is then among those that the house looks through (`is_listed`). Turning those ids back into homework, and their order, are only tested.
+
+### Homework and hints
+
+- Homework that's accepted has the words that were given, which are 20 different ones of up to 14 letters. It doesn't fit in plain letters, and does fit with the teacher's signs, which a pupil could invent. Its clay is the size given above (`set_lesson`). That good homework is accepted, and how the text is split into words, are only tested.
+- No later move makes the page forget homework that was set here (`Satchel`). Homework belongs in the tablet house exactly when it was set here, or has signs or a seal (`is_listed`). That the house then shows it, and in what order, is only tested.
+- The clue in a hint to invent fits one run of letters, and no other (`clue_to`). Which sign a hint picks, its wording, and that following the hints leads to gold are only tested.
 
 ## What's checked as it runs
 
