@@ -1,5 +1,42 @@
 # Reviews
 
+## 2027-01-09, second review, at c956926
+
+**One bug found.**
+
+### The bug
+
+**On a phone, Undo moves from under the finger, and a second tap hands the tablet in or leaves the lesson.**
+
+- **Input.** On a touch screen of 390 × 844, open lesson 1 with nothing saved. Invent IGHT, ING, OUND and RING, for 67 marks. Swipe up until Undo is about halfway down the screen. Tap Undo, and tap the same spot again.
+- **The right answer.** Two moves are taken back, which leaves IGHT and ING, 75 marks and no seal. The player pressed Undo twice, as the ticket's case 3 does, and neither scrolled nor asked to hand anything in.
+- **What it did.** The first tap takes back RING, and the page scrolls by itself, so that Undo is 47 pixels lower. The second tap presses "Hand it in". The teacher reads the tablet, and lesson 1 is saved as "done in 68 marks", which Undo can't take back. If the 67 marks were handed in beforehand, the second tap presses "Next lesson", and lesson 2 opens.
+- **Redo moves too,** the other way. After three Undos, three taps on the spot where Redo was bring back only one sign.
+
+It happened with 0.2, 0.5 and 1.5 s between the taps, at 360 × 740 and 320 × 568 too, and in lesson 5. It depends on how far the page is scrolled: at 390 × 844 it went wrong with Undo 169, 296, 400 and 422 pixels from the top, and right at 507 and 586. It didn't happen in my one try each at 412 × 915, 820 × 1180 and 844 × 390. No signs are lost. This was Chromium's touch emulation, and no real phone was tried.
+
+### What else I tried
+
+The release build ran in Chromium, and I kept to what the review below doesn't list.
+
+- Saves made by playing three earlier versions (ee76f79, a8d8c47 and c3daba8), then opened in this one, with the old tab still open, and after restarting the browser. The signs, shapes, seals and homework were all there.
+- Storage that's blocked, which the page reports while play goes on, and storage that another tab clears.
+- The main steps of the ticket's cases, which gave its counts and shapes.
+- The keyboard for inventing, flattening, Undo, Redo, hints and handing in, a drag that ends outside its word, high contrast and large text.
+- Homework pasted with tabs, Windows line ends, numbering, invisible characters, emoji and markup, and 100,000 words of it.
+- Following the hints on 36 lists of homework. Each reached the teacher's count, and no sign that was hinted wasted marks.
+
+### For the owner to decide
+
+I saw each of these. The likeliest to hurt a player come first.
+
+1. **On homework of long words, the teacher loses to the hasty pupil.** You've settled that he can be beaten, but it took no thought on five of the six lists that I wrote, by 3 to 9 marks. Set GRANDMOTHER GRANDFATHER GRANDDAUGHTER GRANDSON GRANDPARENT GRANDCHILDREN STEPMOTHER STEPFATHER STEPDAUGHTER STEPSON STEPBROTHER STEPSISTER GODMOTHER GODFATHER GODDAUGHTER MOTHER FATHER DAUGHTER BROTHER SISTER. Then THER, DAUGHTER, GRAND, STEP, FATHER, MOTHER, SISTER, GOD and BROTHER take 100 marks, against "Teacher’s best 104".
+2. **Large text hides the teacher's reading on a phone.** With the browser's font size at 24 on a screen of 360 × 640, hand in lesson 1 with ING, IGHT and OUND. The praise stays on top of 523 of the dialog's 586 pixels, so no word shows, and half of "Back to the tablet" is cut off.
+3. **Ctrl+Z does nothing straight after a sign is typed.** Type IGHT, press Enter and then Ctrl+Z, and IGHT stays. It works after clicking Invent, or picking the letters with the mouse.
+4. **Words with non-breaking spaces between them are refused,** and text that's copied from a web page can have those. The form counts "1 of 20 words", and says that “HEAR HEARD HEART HEARTH EA” has something in it besides the letters A to Z, though nothing else can be seen.
+5. **In high contrast, the word list shows neither the picked letters nor the signs.** Force the system's colors, and type NAT in lesson 7. The tablet still shows both.
+6. **Two tabs that save within about 10 ms can lose a move, even in different lessons.** Invent ING in lesson 3 and OUT in lesson 4 at once, and ING is gone, with no message. Only a script is that quick: nothing was lost at 20 ms or more.
+
 ## 2027-01-09, at 2da45b8
 
 **No bug found.**
