@@ -1,10 +1,18 @@
 // Steps and questions that the page tests share.
-import test_tabs { BrowserTab, css, open_tab }
+import test_tabs { BrowserTab, css, open_blank_tab, open_tab }
 
 // Marks don't glide in this tab, so they can be read as soon as they've been rewritten.
 pub fn open_still_tab(address: Str) -> BrowserTab {
   tab = open_tab(address)
   tab.set_reduced_motion(true)
+  tab
+}
+
+pub fn open_screen(address: Str, width: Int, height: Int, is_touch: Bool) -> BrowserTab {
+  tab = open_blank_tab()
+  if is_touch { tab.add_touch_screen() }
+  tab.resize(width, height)
+  tab.visit(address)
   tab
 }
 
