@@ -55,3 +55,53 @@ test "two taps on Undo don't leave a lesson that has been handed in" {
   expect play.title(tab) == "Night and morning" and runs_listed(tab) == ["ING", "IGHT"]
   expect marks_drawn(tab) == 75 and tab.count(css(".shelf .seal.masterly")) == 1
 }
+
+// Small and large phones, one with large text, one on its side, tablets, and windows that are
+// narrow, low, or taller than the page.
+const screens: List<(Int, Int, Bool)> = [
+  (213, 379, true), (320, 568, true), (430, 932, true), (700, 1800, false), (844, 390, true),
+  (800, 600, false), (1024, 1366, true), (1100, 400, false), (1280, 720, false),
+]
+
+// Scrolls that share of the way down the page, and then back as far as it takes to show Undo.
+fn scroll_to_share(tab: BrowserTab, share: F64, window_height: Int) {
+  page = tab.bounding_box(css("html"))
+  scroll_down(tab, share * (page.height - F64(window_height)) + page.y)
+  for _ in 0..50 {
+    undo = tab.bounding_box("Undo")
+    overhang = undo.y + undo.height - F64(window_height)
+    if undo.y >= 0.0 and overhang <= 0.0 { return }
+    scroll_down(tab, if undo.y < 0.0 { undo.y - 1.0 } else { overhang + 1.0 })
+  }
+
+  panic("Undo can't be scrolled into view")
+}
+
+// The steps change the height of all that they can: the tablet, the list, the place for handing in,
+// and the forecast for the letters in the box. Some presses come after the last step.
+test "neither button moves when it's pressed, on any screen, however far that's scrolled" {
+  set_time_limit(240s)
+  (width, height, is_touch) = screens[each(0..screens.size)]
+  tab = open_screen("/", width, height, is_touch)
+  tab.set_frame_rate(5)
+  invent(tab, "IGHT ING OUND ZZZZZZZZZZZZZZ YYYYYYYYYYYYYY XXXXXXXXXXXXXX")
+  tab.click("Flatten all")
+  tab.type("Invent a sign for", "XXXXXXXXXXXXXX")
+  for share in [1.0, 0.0, 0.4] {
+    for (label, counts) in [
+      ("Undo", [113, 98, 83, 68]),
+      ("Undo", [75, 87, 106, 106]),
+      ("Redo", [87, 75, 68, 83, 98, 113]),
+      ("Redo", [106, 106]),
+    ] {
+      scroll_to_share(tab, share, height)
+      spot = tab.bounding_box(label)
+      for count in counts {
+        press_spot(tab, spot, is_touch)
+        now = tab.bounding_box(label)
+        expect (now.x - spot.x).abs() <= 1.0 and (now.y - spot.y).abs() <= 1.0
+        expect marks_drawn(tab) == count
+      }
+    }
+  }
+}
