@@ -31,7 +31,8 @@ The brief in SPEC.md left these open:
 - A click outside the homework form or a drawing does nothing. Cancel and Escape discard what's in them, and a drawing is also dropped if its sign or its lesson goes.
 - A hint to invent a sign fits one run only. It names two words that share no other run of that length, or one word in which no other comes back. Failing that, it says where in a word the letters are.
 - A hint to flatten a sign that saves anything gives the same number as the sign list.
-- On a phone, the signs, Undo and the hints come straight after the tablet, before the word list.
+- On a phone, the signs and the hints come straight after the tablet, before the word list. Undo and Redo are fixed to the bottom corner, under Invent.
+- Undo and Redo stay under the finger that presses them, on any screen, however far it's scrolled. On a wide one the page keeps its height for that, until some other move is made.
 - Work on one lesson, exercise or homework never changes another's signs or seal. An exercise's words, typed as homework, are a separate lesson with homework's clay.
 
 ### Drawings

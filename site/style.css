@@ -15,6 +15,10 @@
   --spilled: #f59b85;
   --clay: #cfab7e;
   --incised: #3e2612;
+  /* This suits a finger, so it doesn't grow with the text. */
+  --corner-button: 44px;
+  /* A scrollbar that came and went would move Undo sideways. */
+  scrollbar-gutter: stable;
 }
 
 body {
@@ -118,6 +122,7 @@ h1, h2, h3 {
 
 .bench {
   grid-area: bench;
+  align-content: start;
 }
 
 .panel {
@@ -156,6 +161,19 @@ dialog footer {
 
 .bad {
   color: var(--spilled);
+}
+
+/* After Undo or Redo the page gets no shorter, and the browser doesn't scroll it to follow a mark. */
+@media (width >= 46rem) {
+  .held {
+    min-height: var(--desk-height);
+    align-content: start;
+    overflow-anchor: none;
+  }
+
+  .held .bench {
+    min-height: var(--bench-height);
+  }
 }
 
 @media (width < 68rem) {

@@ -10,6 +10,7 @@ import ./sign_list_view { SignListView }
 import ./stylus
 import ./stylus_view { StylusView }
 import ./tablet_view { TabletView }
+import ./undo_buttons
 
 type Shortcut = undo | redo | clear
 
@@ -52,7 +53,13 @@ view Page() {
       </p>
     }
     // The key gives each lesson a clean desk, with no dialog or hint left from another.
-    <main class="desk" key={game.lesson.id}>
+    <main
+      class="desk"
+      class.held={undo_buttons.hold is not none}
+      style.--desk-height="{undo_buttons.hold?.desk_height else 0.0}px"
+      style.--bench-height="{undo_buttons.hold?.bench_height else 0.0}px"
+      key={game.lesson.id}
+    >
       <div class="lesson-side">
         <LessonView/>
         <BigBrother/>

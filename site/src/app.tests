@@ -39,13 +39,13 @@ test "on a phone, inventing doesn't scroll the tablet away, and the verdict is i
   expect verdict.y + verdict.height <= 740.0
 }
 
-test "on a phone, the signs, Undo and the hints come between the tablet and the word list" {
+test "on a phone, the signs and the hints come between the tablet and the word list" {
   tab = open_tab("/")
   tab.resize(each(320, 430), 740)
   play.invent(tab, "ING IGHT")
   expect play.are_stacked(tab, ".tablet .signs .big-brother .lesson")
   tab.click("Ask an older pupil")
-  expect play.are_stacked(tab, ".tablet [aria-label=Undo] .speech .lesson")
+  expect play.are_stacked(tab, ".tablet .signs .speech .lesson")
 }
 
 test "random play breaks nothing" {

@@ -9,6 +9,7 @@
 
 .speech {
   flex: 1;
+  min-width: 0;
   margin: 0;
   padding-left: 0.8rem;
   border-left: 3px solid var(--gold);

@@ -131,7 +131,8 @@ test "after lesson 7 it opens in place of the reading, and fits a small phone" {
   tab.click("Close")
   expect tab.count(css("dialog")) == 0 and tab.count(css(".hand-in:focus-within")) == 1
   expect runs_listed(tab).size == 9
-  expect play.are_stacked(tab, ".tablet [aria-label=Undo] .signs>ul .big-brother .lesson")
+  expect play.are_stacked(tab, ".tablet .signs>ul .big-brother .lesson")
+  expect is_on_screen(tab, "[aria-label=Undo]")
   tab.click("Undo")
   expect runs_listed(tab).join(" ") == "ON RE AT ENT ATE ION TENT ATION"
 }

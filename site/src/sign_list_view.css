@@ -85,3 +85,16 @@ li {
   color: var(--chalk);
   background: var(--accent);
 }
+
+/* A row that overflowed would make a phone widen the page, and so move whatever is fixed to it. */
+@media (width < 20rem) {
+  li {
+    flex-wrap: wrap;
+    justify-content: space-between;
+    row-gap: 0.2rem;
+  }
+
+  .meaning {
+    flex-basis: calc(100% - 3rem);
+  }
+}

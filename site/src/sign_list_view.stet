@@ -9,29 +9,13 @@ import ./marks_view { MarksView }
 import ./shapes
 import ./signs { Sign }
 import ./stylus
+import ./undo_buttons { UndoButtons }
 
 pub view SignListView() {
   <section class="panel signs" aria-labelledby="signs-title" tabindex="-1">
     <header>
       <h2 id="signs-title">"Your signs"</h2>
-      <button
-        class="ghost icon"
-        aria-label="Undo"
-        data-tip="Undo"
-        disabled={not game.can_undo}
-        on.click={game.step_back()}
-      >
-        <Icon name={icons.undo_2}/>
-      </button>
-      <button
-        class="ghost icon"
-        aria-label="Redo"
-        data-tip="Redo"
-        disabled={not game.can_redo}
-        on.click={game.step_forward()}
-      >
-        <Icon name={icons.redo_2}/>
-      </button>
+      <UndoButtons/>
       <button
         class="ghost small"
         disabled={game.list.signs.is_empty()}

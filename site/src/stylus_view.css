@@ -1,5 +1,6 @@
 .stylus {
   display: grid;
+  grid-template-columns: 100%;
   gap: 0.6rem;
 }
 
@@ -35,9 +36,9 @@ h2 label {
   height: 2.5rem;
 }
 
-/* The height is held, so that nothing moves under the pointer as the forecast changes. */
+/* There's room for the longest forecast, so that nothing moves under the pointer as it changes. */
 .forecast {
-  min-height: 4.5rem;
+  min-height: calc(4lh + 0.6rem);
 }
 
 .account {
@@ -83,8 +84,10 @@ h2 label {
     clip-path: inset(50%);
   }
 
+  /* Undo and Redo are fixed beside it. */
   .forecast {
     min-height: 2.9rem;
+    margin-right: calc(2 * var(--corner-button) - 0.4rem);
   }
 
   .account, .account div {
@@ -93,12 +96,34 @@ h2 label {
   }
 
   .account {
-    column-gap: 1.25rem;
+    flex-wrap: wrap;
+    gap: 0 1rem;
   }
 
   .verdict {
     margin: 0;
     padding: 0;
     border: 0;
+  }
+}
+
+@media (width < 24rem) {
+  .forecast {
+    min-height: 3lh;
+  }
+}
+
+/* Large text on a phone needs the whole width, so only the last line makes way for them. */
+@media (width < 20rem) {
+  .forecast {
+    margin-right: 0;
+  }
+
+  .forecast p::after {
+    content: "";
+    display: inline-block;
+    vertical-align: top;
+    width: calc(2 * var(--corner-button));
+    height: var(--corner-button);
   }
 }

@@ -105,3 +105,39 @@ test "neither button moves when it's pressed, on any screen, however far that's 
     }
   }
 }
+
+test "on a phone they're always in view, and cover neither the letters box nor Invent" {
+  set_time_limit(120s)
+  (width, height) = each((213, 379), (320, 568), (390, 844))
+  tab = open_screen("/", width, height, true)
+  invent(tab, "IGHT UNDERSTANDING")
+  tab.type("Invent a sign for", "OUND")
+  for pixels in [-9999.0, 300.0, 9999.0] {
+    scroll_down(tab, pixels)
+    buttons = tab.bounding_box(css(".undo-buttons"))
+    expect buttons.x + buttons.width <= F64(width) and buttons.y + buttons.height <= F64(height)
+    expect not tab.overflows_horizontally(css("html"))
+    if pixels > 0.0 { expect not buttons.overlaps(tab.bounding_box(css(".entry"))) }
+  }
+}
+
+test "a tap leaves the cursor in the letters box, so that a phone's keyboard stays up" {
+  tab = open_screen("/", 390, 844, true)
+  invent(tab, "IGHT")
+  tab.focus("Invent a sign for")
+  spot = tab.bounding_box("Undo")
+  for _ in 0..2 { press_spot(tab, spot, true) }
+  expect marks_drawn(tab) == 106 and tab.is_focused("Invent a sign for")
+}
+
+test "the room that was held for Undo is given back at the next move" {
+  tab = open_screen("/", 1280, 400, false)
+  invent(tab, "IGHT")
+  height = tab.bounding_box(css(".desk")).height
+  tab.click("Flatten all")
+  invent(tab, "ZZZZZZZZZZZZZZ YYYYYYYYYYYYYY")
+  for _ in 0..2 { tab.click("Undo") }
+  expect tab.bounding_box(css(".desk")).height > height
+  invent(tab, "IGHT")
+  expect tab.bounding_box(css(".desk")).height == height
+}

@@ -1,0 +1,65 @@
+// Undo and Redo, which stay under the finger however much a step changes the page. On a narrow
+// screen they're fixed to a corner. On a wider one, the desk is held still around them.
+import browser
+import icons { Icon }
+import ./game
+import ./signs { SignList }
+
+// How tall the desk and the bench were before a step, and what that step led to.
+pub data Hold { desk_height: F64, bench_height: F64, lesson_id: Text, signs: SignList }
+
+var latest_hold: Hold? = none
+
+// A hold lasts until some other move is made.
+pub live hold: Hold? = match @latest_hold {
+  some(held) if held.lesson_id == game.lesson.id and held.signs == game.list => held
+  else => none
+}
+
+pub view UndoButtons() {
+  // A tap leaves the cursor in the letters box, since a phone's keyboard moves them as it goes.
+  <div class="undo-buttons" on.pointerdown={if event.touch { event.prevent_default() }}>
+    <button
+      class="ghost icon"
+      aria-label="Undo"
+      data-tip="Undo"
+      disabled={not game.can_undo}
+      on.click={step_in_place(:back)}
+    >
+      <Icon name={icons.undo_2}/>
+    </button>
+    <button
+      class="ghost icon"
+      aria-label="Redo"
+      data-tip="Redo"
+      disabled={not game.can_redo}
+      on.click={step_in_place(:forward)}
+    >
+      <Icon name={icons.redo_2}/>
+    </button>
+  </div>
+}
+
+type Direction = back | forward
+
+action step_in_place(direction: Direction) {
+  queue if running
+
+  top = box_of(".undo-buttons").top
+  (desk_height, bench_height) = (box_of(".desk").height, box_of(".bench").height)
+  match direction {
+    :back => game.step_back()
+    :forward => game.step_forward()
+  }
+
+  @latest_hold = Hold { desk_height, bench_height, lesson_id: game.lesson.id, signs: game.list }
+
+  // A bench that sticks to the window is still pushed up, if it outgrows the room that's below it.
+  await next_draw()
+  window.scroll_by(0, box_of(".undo-buttons").top - top)
+}
+
+fn box_of(selector: Str) -> DOMRect {
+  (document.query_selector(selector)
+    else panic("{selector} is always drawn")).get_bounding_client_rect()
+}
