@@ -33,6 +33,7 @@ The brief in SPEC.md left these open:
 - A hint to flatten a sign that saves anything gives the same number as the sign list.
 - On a phone, the signs and the hints come straight after the tablet, before the word list. Undo and Redo are fixed to the bottom corner, under Invent.
 - Undo and Redo stay under the finger that presses them, on any screen, however far it's scrolled. On a wide one the page keeps its height for that, until some other move is made.
+- With font sizes up to 24, on screens from 320 × 568 up, every dialog can be read by scrolling up and down alone. What stays in place covers half of it at most, so where the teacher's praise needs more, it follows the words. A word is broken between lines only if it's wider than the dialog.
 - Work on one lesson, exercise or homework never changes another's signs or seal. An exercise's words, typed as homework, are a separate lesson with homework's clay.
 
 ### Drawings

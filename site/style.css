@@ -145,6 +145,7 @@ dialog h2 {
 
 dialog footer {
   display: flex;
+  flex-wrap: wrap;
   justify-content: end;
   gap: 0.5rem;
   margin-top: 1rem;
@@ -226,6 +227,15 @@ dialog footer {
     display: flex;
     flex-direction: column-reverse;
     order: 1;
+  }
+}
+
+/* Large text on a phone needs the width that a dialog's margins would take. */
+@media (width < 20rem) {
+  .school dialog {
+    width: calc(100vw - 0.5rem);
+    max-width: calc(100% - 0.5rem);
+    padding-inline: 0.6rem;
   }
 }
 

@@ -30,6 +30,7 @@ circle:focus-visible {
 
 .tools {
   display: flex;
+  flex-wrap: wrap;
   justify-content: center;
 }
 

@@ -59,16 +59,17 @@ li {
 }
 
 .read {
+  min-width: 0;
   margin-left: auto;
   font-weight: 700;
   letter-spacing: 0.04em;
   animation: appear 0.35s calc(0.2s + var(--line-number) * 70ms) backwards;
 }
 
-/* This stays in view while a small screen scrolls through the words. */
+/* This stays in view while a small screen scrolls through the words, but never above the middle. */
 .outcome {
   position: sticky;
-  bottom: 0;
+  inset-block: 50% 0;
   padding-block: 0.75rem 1.25rem;
   background: var(--panel);
 }
@@ -83,6 +84,19 @@ li {
 
 .judgment b {
   display: block;
+}
+
+/* Where it wouldn't fit in that half, as with large text on a phone, it just follows the words. */
+@media (width < 20rem), (width < 22.5rem) and (height < 40rem), (width < 40rem) and (height < 30rem) {
+  .outcome {
+    position: static;
+  }
+}
+
+@media (width < 20rem) {
+  .judgment {
+    flex-direction: column;
+  }
 }
 
 @keyframes appear {

@@ -16,7 +16,12 @@
   font: 700 1rem var(--font-heading);
 }
 
-.example span {
+.together {
+  display: flex;
+  align-items: center;
+}
+
+.together span {
   display: flex;
   padding-inline: 0.04rem;
 }

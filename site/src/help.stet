@@ -53,13 +53,19 @@ pub view Help() {
 
 view Example(runs: List<Text>) {
   live tablet = Tablet(example_words, runs)
+  live cells = layout.cells_of(@tablet)
 
   <p class="example">
-    for cell in layout.cells_of(@tablet) key cell.id() {
-      <span class={cell.part.name} class.first={cell.starts_line()}>
-        match cell.mark {
-          :letter(letter) => "{Char(letter)}"
-          :sign(_) => <Glyph sign={example_sign}/>
+    // The marks of a word, or of the definition, are kept together on one line.
+    for text in runs + example_words {
+      <span class="together">
+        for cell in @cells if cell.span.text == text key cell.id() {
+          <span class={cell.part.name} class.first={cell.starts_line()}>
+            match cell.mark {
+              :letter(letter) => "{Char(letter)}"
+              :sign(_) => <Glyph sign={example_sign}/>
+            }
+          </span>
         }
       </span>
     }

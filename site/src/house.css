@@ -5,7 +5,7 @@
   height: min(45rem, 100dvh - 1rem);
   max-height: none;
   padding: 0 1rem 1rem;
-  scroll-padding-block: 4.5rem 1rem;
+  scroll-padding-block: 5.5rem 1rem;
 }
 
 header {
@@ -13,11 +13,16 @@ header {
   top: 0;
   z-index: 1;
   display: flex;
+  flex-wrap: nowrap;
   align-items: center;
   justify-content: space-between;
   margin: 0;
   padding-block: 0.8rem 0.4rem;
   background: var(--panel);
+}
+
+header button {
+  margin-right: -0.5rem;
 }
 
 .house :global([role="tablist"]) {
@@ -52,6 +57,7 @@ b {
     display: flex;
     flex-wrap: wrap;
     align-items: baseline;
+    column-gap: 0.5rem;
     justify-content: space-between;
   }
 }

@@ -114,3 +114,15 @@ a:hover .tile {
     grid-template-columns: repeat(5, 1fr);
   }
 }
+
+/* With large text on a phone, a long word needs the whole width. */
+@media (width < 20rem) {
+  .homework a {
+    gap: 0.3rem;
+    padding-inline: 0;
+  }
+
+  .homework a > :last-child {
+    grid-column: 1 / -1;
+  }
+}
