@@ -28,6 +28,7 @@ The brief in SPEC.md left these open:
 - Homework of your own is 20 different words of up to 14 letters, for which some sign saves something. Its clay holds the teacher's count, plus an eighth of what the teacher saved.
 - The teacher's count is the best that a search found. It isn't known to be the best there is, and on homework of your own it can sometimes be beaten.
 - Tabs share their signs, and each move is made on the latest that were saved. Undo lasts until the page is reloaded, or another tab changes that lesson's signs.
+- Ctrl+Z and Ctrl+Shift+Z undo and redo, even from the letters box while it's empty. They change no signs while the cursor is in the box and there's anything in it, or a dialog is open.
 - A click outside the homework form or a drawing does nothing. Cancel and Escape discard what's in them, and a drawing is also dropped if its sign or its lesson goes.
 - A hint to invent a sign fits one run only. It names two words that share no other run of that length, or one word in which no other comes back. Failing that, it says where in a word the letters are.
 - A hint to flatten a sign that saves anything gives the same number as the sign list.

@@ -23,7 +23,9 @@ const commands: List<Command<Shortcut>> = [
 var listener = shortcuts.Listener()
 
 fn hear_key(event: KeyEvent) {
-  shortcut = @listener.press(event, commands) else return
+  // The letters box, the only field outside a dialog, needs its own undo only while it has letters.
+  is_typing = event.in_text_field and not stylus.draft.is_empty()
+  shortcut = @listener.press(KeyEvent { ..event, in_text_field: is_typing }, commands) else return
   match shortcut {
     :undo => game.step_back()
     :redo => game.step_forward()
