@@ -1,4 +1,5 @@
-import test_tabs { css, open_tab, role }
+import test_tabs { BrowserTab, css, open_tab, role }
+import ./lessons
 import ./play { invent, marks_drawn }
 
 with test_tabs
@@ -86,4 +87,42 @@ test "a hint can point at a run that repeats within one word" {
 
   // HAC and ACH keep coming back too.
   expect tab.texts(css(".speech")) == ["“Look at the first 3 letters of CHACHACHACHA.”"]
+}
+
+const ears = lessons.listed("""
+  HEAR HEARD HEART HEARTH EAR EARTH EARLY EARN LEARN YEARN
+  YEAR NEAR DEAR FEAR GEAR CLEAR SPEAR SHEAR BEARD PEARL
+  """)
+
+fn paste_homework(tab: BrowserTab, text: Str) {
+  tab.click("Set your own homework")
+  tab.type("Your words", "")
+  tab.paste("Your words", text)
+  expect tab.is_visible("20 of 20 words")
+  tab.click("Cut the clay")
+}
+
+test "words that are pasted with any kind of space between them are the same homework" {
+  set_time_limit(120s)
+  tab = open_tab("/")
+  paste_homework(tab, ears.join("\u{a0}"))
+  expect tab.texts(css(".count, .teacher"))
+    == ["92 marks, and room for 58. 34 too many", "Teacher’s best 54"]
+  invent(tab, "EAR")
+  address = tab.address()
+  for gap in [" ", ",\u{a0}", "\u{202f}", "\u{3000}"] {
+    paste_homework(tab, ears.join(gap))
+    expect tab.address() == address and play.runs_listed(tab) == ["EAR"] and marks_drawn(tab) == 56
+  }
+
+  tab.visit("/?words={ears.join("%C2%A0")}")
+  expect tab.count(css("dialog")) == 0 and marks_drawn(tab) == 56
+  tab.click("The tablet house")
+  expect tab.texts(css(".homework b")) == ["HEAR HEARD HEART"]
+}
+
+test "among non-breaking spaces, a word with an accent is still refused, and is named by itself" {
+  tab = open_tab("/")
+  paste_homework(tab, ears.join("\u{a0}").replace("PEARL", "CAFÉ"))
+  expect tab.texts(role(:alert)) == ["“CAFÉ” has something in it besides the letters A to Z."]
 }
