@@ -35,3 +35,22 @@ test "runs that overlap themselves don't hide the one sign that helps" {
   stutters = List.filled_by(10, n => "{Char(u8(65 + n))}".repeat(7)).join(" ")
   expect set_lesson("{stutters} ring rings k l m n o p q r").answer == ["RING"]
 }
+
+// These have the property White_Space in Unicode's PropList.txt.
+fn is_white_space(code: u32) -> Bool {
+  code is 0x9..=0xd | 0x20 | 0x85 | 0xa0 | 0x1680 | 0x2000..=0x200a | 0x2028 | 0x2029 | 0x202f
+    | 0x205f | 0x3000
+}
+
+test "a comma and any white space separate words, and no other character does" {
+  set_time_limit(120s)
+  for code in u32(0)..=0x10ffff {
+    between = Char.of(code) else continue
+    text = "{between}a{between}{between}b{between}"
+    expected: List<Text> = if is_white_space(code) or between == ',' { ["a", "b"] } else { [text] }
+    expect split(text) == expected
+  }
+}
+
+expect read_words("{nineteen} t\u{200b}") fails Problem.not_a_word("t\u{200b}")
+expect read_words("{nineteen} t\u{feff}") fails Problem.not_a_word("t\u{feff}")

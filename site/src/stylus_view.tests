@@ -59,3 +59,9 @@ test "a thirteenth sign is refused until another has been flattened" {
   tab.click("Flatten AA")
   expect forecast(tab) == ["−16", "+4", "It would save 12 marks."]
 }
+
+test "letters that are pasted with any kind of space around them can have a sign" {
+  tab = open_tab("/")
+  tab.paste("Invent a sign for", "\u{3000}ight\u{a0}")
+  expect forecast(tab) == ["−24", "+5", "It would save 19 marks."]
+}
