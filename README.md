@@ -26,6 +26,7 @@ The brief in SPEC.md left these open:
 - A sign has 1 to 8 wedges, and no two signs may have the same wedges or the same pigment. The twelve stock shapes are kept for the signs that would be given them. A wedge that's hidden under a longer one doesn't make a new shape.
 - Only a tablet that fits can be handed in, and a lesson keeps the fewest marks that it was handed in with.
 - Homework of your own is 20 different words of up to 14 letters, for which some sign saves something. Its clay holds the teacher's count, plus an eighth of what the teacher saved.
+- Commas and all of Unicode's white space separate homework's words, in the form and in an address. Any other character in a word is refused, even one that can't be seen. White space around the letters for a sign is ignored.
 - The teacher's count is the best that a search found. It isn't known to be the best there is, and on homework of your own it can sometimes be beaten.
 - Tabs share their signs, and each move is made on the latest that were saved. Undo lasts until the page is reloaded, or another tab changes that lesson's signs.
 - Ctrl+Z and Ctrl+Shift+Z undo and redo, even from the letters box while it's empty. They change no signs while the cursor is in the box and there's anything in it, or a dialog is open.

@@ -1,4 +1,5 @@
 // A lesson made from someone's own words.
+import unicode
 import ./lessons { Lesson }
 import ./search
 import ./signs { SignList, longest_word }
@@ -13,8 +14,12 @@ pub type Problem =
   | wrong_count(Int)
   | nothing_in_common
 
-// Words may have spaces, commas or new lines between them.
-pub fn split(text: Str) -> List<Text> { lessons.listed(text.replace(",", " ")) }
+// Words may have commas or any white space between them. `unicode.words` would also split them at a
+// byte order mark, which isn't white space.
+pub fn split(text: Str) -> List<Text> {
+  parts = unicode.split_where(text, c => c == ',' or c.is_space())
+  parts.filter(part => not part.is_empty()).map(word => Text(word))
+}
 
 // Twenty different words, each of up to fourteen capital letters.
 spec fn is_homework(words: [Text]) -> Bool {

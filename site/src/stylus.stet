@@ -1,5 +1,6 @@
 // The run of letters that the pupil is thinking of giving a sign. It's typed, or it's picked out of
 // a word, by a drag or by a tap on each end.
+import unicode
 import ./appraisal
 import ./game
 import ./runs { Span }
@@ -18,7 +19,7 @@ var first_tap: Span? = none
 // The run of the sign that the pointer is resting on.
 var pointed_at: Text? = none
 
-pub live letters: Text = @draft.trim().upper_ascii()
+pub live letters: Text = unicode.trim_where(@draft, c => c.is_space()).upper_ascii()
 
 pub live forecast =
   appraisal.forecast(game.lesson.words, game.list, @letters, game.drawing_for(@letters))
