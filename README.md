@@ -29,6 +29,7 @@ The brief in SPEC.md left these open:
 - Commas and all of Unicode's white space separate homework's words, in the form and in an address. Any other character in a word is refused, even one that can't be seen. White space around the letters for a sign is ignored.
 - The teacher's count is the best that a search found. It isn't known to be the best there is, and on homework of your own it can sometimes be beaten.
 - Tabs share their signs, and each move is made on the latest that were saved. Undo lasts until the page is reloaded, or another tab changes that lesson's signs.
+- An address that's reached by Back or Forward shows what it does when it's loaded, so a broken homework link opens the form, with its words and the reason. Any other dialog, hint or typed letters go, but Undo is kept.
 - Ctrl+Z and Ctrl+Shift+Z undo and redo, even from the letters box while it's empty. They change no signs while the cursor is in the box and there's anything in it, or a dialog is open.
 - A click outside the homework form or a drawing does nothing. Cancel and Escape discard what's in them, and a drawing is also dropped if its sign or its lesson goes.
 - A hint to invent a sign fits one run only. It names two words that share no other run of that length, or one word in which no other comes back. Failing that, it says where in a word the letters are.

@@ -4,6 +4,7 @@ import ./big_brother { BigBrother }
 import ./game
 import ./gauge { Gauge }
 import ./help { Help }
+import ./history
 import ./lesson_view { LessonView }
 import ./shelf { Shelf }
 import ./sign_list_view { SignListView }
@@ -34,7 +35,7 @@ fn hear_key(event: KeyEvent) {
 }
 
 view Page() {
-  <div class="school dark" on.keydown={hear_key(event)}>
+  <div class="school dark" key={history.returns} on.keydown={hear_key(event)}>
     <header class="masthead">
       <hgroup>
         <h1>"The Schoolboy’s Sign List"</h1>

@@ -5,6 +5,7 @@ import widgets/dialog { Dialog }
 import widgets/tabs
 import ./exercises { Difficulty }
 import ./game
+import ./history
 import ./racks { ExerciseRack, HomeworkRack, Tally }
 
 type Room = exercises(Difficulty) | homework
@@ -17,7 +18,7 @@ pub var is_open = false
 pub fn open() { @is_open = true }
 
 task close_when_the_address_changes {
-  restart on router.url
+  restart on router.url, history.returns
 
   @is_open = false
 }

@@ -3,6 +3,7 @@
 import unicode
 import ./appraisal
 import ./game
+import ./history
 import ./runs { Span }
 
 data Pick { draft: Text, first_tap: Span? }
@@ -28,14 +29,14 @@ pub live forecast =
 live spotlight: Text = @pointed_at else if @letters.size > 1 { @letters } else { "" }
 
 task start_each_lesson_afresh {
-  restart on game.lesson.id
+  restart on game.lesson.id, history.returns
 
   write("")
 }
 
 // A row that's removed from under the pointer never hears it leave.
 task forget_the_pointer {
-  restart on game.lesson.id, game.tablet.runs
+  restart on game.lesson.id, game.tablet.runs, history.returns
 
   @pointed_at = none
 }
