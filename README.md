@@ -27,7 +27,7 @@ The brief in SPEC.md left these open:
 - Only a tablet that fits can be handed in, and a lesson keeps the fewest marks that it was handed in with.
 - Homework of your own is 20 different words of up to 14 letters, for which some sign saves something. Its clay holds the teacher's count, plus an eighth of what the teacher saved.
 - Commas and all of Unicode's white space separate homework's words, in the form and in an address. Any other character in a word is refused, even one that can't be seen. White space around the letters for a sign is ignored.
-- The teacher's count is the best that a search found. It isn't known to be the best there is, and on homework of your own it can sometimes be beaten.
+- The teacher's count is the best that a search found. It isn't known to be the best there is, and can sometimes be beaten.
 - Tabs share their signs, and each move is made on the latest that were saved. Undo lasts until the page is reloaded, or another tab changes that lesson's signs.
 - An address that's reached by Back or Forward shows what it does when it's loaded, so a broken homework link opens the form, with its words and the reason. Any other dialog, hint or typed letters go, but Undo is kept.
 - Ctrl+Z and Ctrl+Shift+Z undo and redo, even from the letters box while it's empty. They change no signs while the cursor is in the box and there's anything in it, or a dialog is open.
@@ -72,7 +72,11 @@ The brief in SPEC.md left these open:
 
 - **Twins can be drawn on purpose.** Reshaping sees through a wedge that's hidden under one longer wedge, but not one that's covered by several, such as two short ones end to end. Such twins differ only in pigment. A twin that an earlier version saved is kept too.
 - **A hand-edited best is believed.** Only a seal's count is saved. So someone who edits their storage to say 20 gets a gold seal, and can never hand that lesson in again.
-- **The teacher can be beaten on homework.** A better search would change the clay of links that have been sent, and could take away seals that were earned on them.
+- **The teacher can be beaten** on a few exercises, and easily on homework of long words. A better search would change the clay of links that have been sent, and could take away seals that were earned on them.
+- **The order of homework's words can change its clay.**
+- **A save that can't be read at all looks like a first visit.**
+- **Two tabs that save in the same instant can lose a move.**
+- **In high contrast, only the tablet marks the signs and the picked letters.**
 
 ## What's proved
 
@@ -132,6 +136,10 @@ These hold for any words and any signs, whenever the code gives an answer. The n
 - That every move builds on another tab's save, even one that this tab slept through, and that damage to one part of a save spares the rest.
 - That no dialog, hint or highlight is left over from another lesson or a sign that has gone.
 - That the widest words aren't cut off, on screens from 320 to 1280 pixels wide.
+- That Undo and Redo don't move when they're pressed, on nine screens at three scroll positions, and where their keys work. Touch is Chromium's emulation, and no real phone has been tried.
+- That every dialog can be read with large text. A test can't set the font size, so it shrinks the screen in proportion. Real font sizes up to 24 were tried by hand.
+- Which characters separate homework's words, for every one in Unicode.
+- That Back and Forward show the same as loading the address. A page that the browser brings back from its cache was tried only by hand.
 - That the style sheets give each pigment a color of its own, on which wedges stand out, and make the gold seal gold. No test sees the colors as they're drawn.
 - Dragging, tapping, scrolling and pinching; full storage; the teacher's praise; the number in a hint; and the reasons given for a refusal.
 
@@ -139,7 +147,7 @@ Two things have no test. That the words are everyday ones, rightly spelled, rest
 
 ## The code
 
-The rules are in files with no vars or views: marks, spelling, tablet, signs, shapes, drawings, runs, layout, appraisal, advice, clues, search, homework, lessons, exercises, satchel and progress. The state is in game and stylus, and the rest are views, each with its own style sheet.
+The rules are in files with no vars or views: marks, spelling, tablet, signs, shapes, drawings, runs, layout, appraisal, advice, clues, search, homework, lessons, exercises, satchel and progress. The state is in game, stylus and history, and the rest are views, each with its own style sheet.
 
 The exercises are in site/src/exercises.txt, a line each. The program in workshop/ composed them from its vocabulary.txt, and isn't part of the page. Don't replace that file with a later run's, since players have seals and links for these.
 
