@@ -19,6 +19,7 @@
   --corner-button: 44px;
   /* A scrollbar that came and went would move Undo sideways. */
   scrollbar-gutter: stable;
+  background: var(--night);
 }
 
 body {

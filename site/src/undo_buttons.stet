@@ -17,7 +17,7 @@ pub live hold: Hold? = match @latest_hold {
 }
 
 pub view UndoButtons() {
-  // A tap leaves the cursor in the letters box, since a phone's keyboard moves them as it goes.
+  // A tap leaves the cursor in the letters box, since closing a phone's keyboard would move these.
   <div class="undo-buttons" on.pointerdown={if event.touch { event.prevent_default() }}>
     <button
       class="ghost icon"
@@ -60,6 +60,6 @@ action step_in_place(direction: Direction) {
 }
 
 fn box_of(selector: Str) -> DOMRect {
-  (document.query_selector(selector)
-    else panic("{selector} is always drawn")).get_bounding_client_rect()
+  drawn = document.query_selector(selector) else panic("{selector} is always drawn")
+  drawn.get_bounding_client_rect()
 }
