@@ -77,6 +77,7 @@ The brief in SPEC.md left these open:
 - **A save that can't be read at all looks like a first visit.**
 - **Two tabs that save in the same instant can lose a move.**
 - **In high contrast, only the tablet marks the signs and the picked letters.**
+- **Large text leaves little room on the smallest phone.** At font size 24 on a screen of 320 × 568, the gauge and the letters box leave only about 150 pixels for the rest of the page.
 
 ## What's proved
 
