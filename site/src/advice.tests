@@ -1,10 +1,5 @@
 import ./lessons { curriculum }
-
-fn list_of(runs: [Str]) -> SignList {
-  var list = SignList()
-  for run in runs { list.invent(run) }
-  list
-}
+import ./samples { after_following_advice, list_of }
 
 expect advise(curriculum[0], list_of([])) == :invent("IGHT")
 expect advise(curriculum[0], list_of(["GHT"])) == :invent("ING")
@@ -25,13 +20,6 @@ test "following the advice leads to the gold seal from any signs" (
     list.invent(run) catch _ { continue }
   }
 
-  for _ in 0..list.signs.size + lesson.answer.size {
-    match advise(lesson, list) {
-      :invent(run) => list.invent(run)
-      :flatten(run) => list.flatten(run)
-      :nothing_to_add => break
-    }
-  }
-
-  expect Tablet(lesson.words, list.runs()).space() <= lesson.teachers_space()
+  advised = after_following_advice(lesson, list)
+  expect Tablet(lesson.words, advised.runs()).space() <= lesson.teachers_space()
 }

@@ -1,8 +1,8 @@
 // Drawings where they're awkward: beside a sign that looks the same, between tabs, and in storage.
 import test_tabs { BrowserTab, css, open_tab }
-import ./exercise_play { exercise }
-import ./handwriting { hook, keep, listed, offered, post, roof }
+import ./handwriting { keep, listed, offered }
 import ./play { invent, marks_drawn, runs_listed }
+import ./samples { exercise, hook, post, roof }
 import ./shapes { stock }
 
 with test_tabs

@@ -2,13 +2,11 @@
 import json
 import test_tabs { BrowserTab, css, open_tab, role }
 import ./exercises
-import ./lessons { Lesson }
+import ./model
 import ./play { forecast, invent, marks_drawn, runs_listed, title }
-import ./progress
+import ./samples { exercise, middling_but }
 
 with test_tabs
-
-pub fn exercise(id: Str) -> Lesson { exercises.find(id)?.lesson else panic("no such exercise") }
 
 // This leaves the teacher's reading open. A sign for ZZ wastes three marks, which Easy's clay
 // holds.
@@ -42,7 +40,7 @@ test "Hard 12 is the same for everyone, is too much for the hasty pupil, and yie
       == ["122 marks, and room for 88. 34 too many", "Teacher’s best 86"]
   }
 
-  invent(tab, exercises.hasty_signs(exercise("hard-12").words).join(" "))
+  invent(tab, model.hasty_signs(exercise("hard-12").words).join(" "))
   expect marks_drawn(tab) == 89 and not tab.is_visible("Hand it in")
   follow_hints(tab)
   tab.click("Hand it in")
@@ -102,7 +100,7 @@ test "an exercise's words, typed as homework, are a lesson of their own" {
 
 test "Next lesson goes round to the last exercise that has no seal, and then is gone" {
   tab = open_tab("/")
-  tab.store(:local, "satchel", json.encode(progress.middling_but([7, 60])))
+  tab.store(:local, "satchel", json.encode(middling_but([7, 60])))
   earn_seal(tab, "middling-60")
   tab.click(css("dialog a", text: "Next lesson"))
   expect title(tab) == "Middling 7" and tab.count(css("dialog")) == 0

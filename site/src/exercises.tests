@@ -2,59 +2,8 @@
 // page, or with the workshop that composed them.
 import codec
 import sha256
-import ./advice
-import ./lessons { curriculum }
-import ./model { definitions, fewest, without }
-import ./signs { SignList }
-
-fn space(words: [Text], runs: [Text]) -> Int {
-  words.sum(word => fewest(word, runs)) + definitions(runs)
-}
-
-// A new sign can only shorten the words that have its letters.
-fn saving(words: [Text], runs: [Text], run: Text) -> Int {
-  touched = words.filter(word => word.contains(run))
-  space(touched, runs) - space(touched, runs + [run])
-}
-
-// Every run in the words that has no sign yet. A sign for any other letters could never be used.
-fn new_runs(words: [Text], runs: [Text]) -> List<Text> {
-  var seen = Set.of(runs), found = List<Text>()
-  for word in words {
-    for from in 0..word.size {
-      for to in from + 2..=word.size {
-        if seen.add(word[from..to]) { found.push(word[from..to]) }
-      }
-    }
-  }
-
-  found
-}
-
-// In the order that he invents them.
-pub fn hasty_signs(words: [Text]) -> List<Text> {
-  var runs = List<Text>()
-  while runs.size < 12 {
-    best =
-      new_runs(words, runs).min_by(run => (-saving(words, runs, run), -run.size, run)) else break
-    if saving(words, runs, best) <= 0 { break }
-    runs.push(best)
-  }
-
-  runs
-}
-
-fn hasty_on_lesson(number: Int) -> (Text, Int) {
-  words = curriculum[number - 1].words
-  runs = hasty_signs(words)
-  (runs.join(" "), space(words, runs))
-}
-
-test hasty_on_lesson {
-  1 => ("IGHT ING OUND RING", 67)
-  2 => ("TABLE OUNT AIN ABLE COUNT TAIN", 79)
-  5 => ("NDING UNDER AND ING STAND ENDING NDER LUNDER", 82)
-}
+import ./model { hasty_signs, new_runs, saving, space, without }
+import ./samples { after_following_advice, list_of }
 
 test "there are a hundred of each grade, each with its own address and title" {
   expect catalog.size == 300
@@ -87,10 +36,7 @@ test "each is too long as it's set, and the teacher's 4 to 12 signs save a quart
     expect lesson.teachers_space() == count
     expect lesson.capacity - count == if exercise.difficulty == :easy { 4 } else { 2 }
     expect letters > lesson.capacity
-
-    var list = SignList()
-    for run in lesson.answer { list.invent(run) }
-    expect lesson.grade(Tablet(lesson.words, list.runs()).space()) == :masterly
+    expect lesson.grade(Tablet(lesson.words, list_of(lesson.answer).runs()).space()) == :masterly
   }
 }
 
@@ -118,17 +64,8 @@ test "the hasty pupil does as each one's grade says, and the hints lead from the
       :hard => expect marks > lesson.capacity
     }
 
-    var list = SignList()
-    for run in runs { list.invent(run) }
-    for _ in 0..runs.size + lesson.answer.size {
-      match advice.advise(lesson, list) {
-        :invent(run) => list.invent(run)
-        :flatten(run) => list.flatten(run)
-        :nothing_to_add => break
-      }
-    }
-
-    expect space(lesson.words, list.runs()) <= count
+    advised = after_following_advice(lesson, list_of(runs))
+    expect space(lesson.words, advised.runs()) <= count
   }
 }
 

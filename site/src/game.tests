@@ -66,7 +66,7 @@ test "saved signs that break the rules aren't used" {
 // IGHT is saved with this pigment and these wedges, beside an ING of pigment 0 that's a hook.
 fn is_loaded(pigment: Int, own_shape: Shape?) -> Bool {
   signs = [
-    Sign { run: "ING", pigment: 0, own_shape: [hook(0)] },
+    Sign { run: "ING", pigment: 0, own_shape: [hook_on_peg(0)] },
     Sign { run: "IGHT", pigment, own_shape },
   ]
   tab = open_tab("/")
@@ -76,19 +76,21 @@ fn is_loaded(pigment: Int, own_shape: Shape?) -> Bool {
   marks_drawn(tab) == 75
 }
 
-fn hook(number: Int) -> Wedge {
+fn hook_on_peg(number: Int) -> Wedge {
   peg = Peg { x: number % 5, y: number / 5 }
   Wedge { head: peg, tail: peg }
 }
 
 test "saved signs that couldn't be told apart aren't used" {
   set_time_limit(120s)
-  expect is_loaded(1, none) and is_loaded(1, [hook(1)]) and is_loaded(1, List.filled_by(8, hook))
+  expect is_loaded(1, none)
+    and is_loaded(1, [hook_on_peg(1)])
+    and is_loaded(1, List.filled_by(8, hook_on_peg))
   expect not is_loaded(0, none)
-  expect not is_loaded(1, [hook(0)])
+  expect not is_loaded(1, [hook_on_peg(0)])
   expect not is_loaded(1, shapes.stock[5].reversed())
   expect not is_loaded(1, [])
-  expect not is_loaded(1, List.filled_by(9, hook))
+  expect not is_loaded(1, List.filled_by(9, hook_on_peg))
 }
 
 test "two saved signs of one pigment aren't used, and the next save keeps a copy of them" {

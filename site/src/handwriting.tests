@@ -3,17 +3,10 @@ import math
 import test_tabs { BrowserTab, css, open_tab }
 import ./play { invent, marks_drawn, open_still_tab, runs_listed }
 import ./reader { read_each, read_tablet, shapes_in }
+import ./samples { hook, post, roof }
 import ./shapes { Peg, Shape, Wedge, stock }
 
 with test_tabs
-
-pub const post: Shape = [wedge(1, 3, 5, 3)]
-pub const roof: Shape = [wedge(1, 3, 5, 1), wedge(1, 3, 5, 5)]
-pub const hook: Shape = [wedge(3, 3, 3, 3)]
-
-fn wedge(row: Int, column: Int, to_row: Int, to_column: Int) -> Wedge {
-  Wedge { head: Peg { x: column - 1, y: row - 1 }, tail: Peg { x: to_column - 1, y: to_row - 1 } }
-}
 
 // This leaves the dialog open.
 pub fn draw(tab: BrowserTab, run: Str, shape: Shape) {

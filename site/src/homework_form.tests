@@ -1,6 +1,6 @@
 import test_tabs { BrowserTab, css, open_tab, role }
-import ./lessons
 import ./play { invent, marks_drawn }
+import ./samples { ears }
 
 with test_tabs
 
@@ -88,11 +88,6 @@ test "a hint can point at a run that repeats within one word" {
   // HAC and ACH keep coming back too.
   expect tab.texts(css(".speech")) == ["“Look at the first 3 letters of CHACHACHACHA.”"]
 }
-
-const ears = lessons.listed("""
-  HEAR HEARD HEART HEARTH EAR EARTH EARLY EARN LEARN YEARN
-  YEAR NEAR DEAR FEAR GEAR CLEAR SPEAR SHEAR BEARD PEARL
-  """)
 
 fn paste_homework(tab: BrowserTab, text: Str) {
   tab.click("Set your own homework")

@@ -8,7 +8,8 @@ type Begun = reshaping | reading | hint | pointing
 type Upheaval = other_lesson | other_signs | flattened_and_back
 
 // Two lessons add a word each to these, so that the same signs fit both on the clay.
-const nineteen = "NIGHT,LIGHT,BRIGHT,SIGHT,SING,RING,BRING,WING,ROUND,SOUND,HOUND,A,B,C,D,E,F,G,H"
+const shared_words =
+  "NIGHT,LIGHT,BRIGHT,SIGHT,SING,RING,BRING,WING,ROUND,SOUND,HOUND,A,B,C,D,E,F,G,H"
 
 fn begin(tab: BrowserTab, begun: Begun) {
   match begun {
@@ -23,11 +24,11 @@ fn leftovers(tab: BrowserTab) -> Int { tab.count(css("dialog, .speech, .lit")) }
 
 test "nothing is left over from another lesson or from other signs" {
   set_time_limit(120s)
-  (tab, other) = (open_tab("/?words={nineteen},I"), open_tab("/?words={nineteen},J"))
+  (tab, other) = (open_tab("/?words={shared_words},I"), open_tab("/?words={shared_words},J"))
   invent(tab, "ING OUND IGHT")
   invent(other, "ING OUND IGHT")
   tab.click("Set your own homework")
-  tab.type("Your words", "{nineteen},J")
+  tab.type("Your words", "{shared_words},J")
   tab.click("Cut the clay")
   expect leftovers(tab) == 0
   begun = Begun.all[each(0..Begun.all.size)]

@@ -1,4 +1,4 @@
-import ./signs { SignList }
+import ./samples { list_of }
 
 test "every lesson has twenty different words" {
   for lesson in curriculum {
@@ -8,10 +8,8 @@ test "every lesson has twenty different words" {
 
 test "no lesson fits as it's set, and a pupil can fit each with the teacher's signs" {
   for lesson in curriculum {
-    var list = SignList()
-    for run in lesson.answer { list.invent(run) }
     expect lesson.grade(lesson.letter_count()) == :too_long
-    expect lesson.grade(Tablet(lesson.words, list.runs()).space()) == :masterly
+    expect lesson.grade(Tablet(lesson.words, list_of(lesson.answer).runs()).space()) == :masterly
   }
 }
 

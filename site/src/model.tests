@@ -1,12 +1,78 @@
-// Plays the page beside a plain model of the rules, which shares no code with it.
+// A plain model of the rules, which shares no code with the page. It counts marks by trying every
+// way, has a hasty pupil of its own, and is played beside the page.
 import random
 import test_tabs { BrowserTab, css, open_tab }
-import ./handwriting { hook, post, roof }
+import ./handwriting
 import ./lessons { Lesson, curriculum }
 import ./play { forecast, marks_drawn, runs_listed }
+import ./samples { hook, post, roof }
 import ./shapes { Shape, stock }
 
 with test_tabs
+
+// Tries every way to write the text.
+fn fewest(text: Str, runs: [Text]) -> Int {
+  if text.is_empty() { return 0 }
+  var rest = fewest(text[1..], runs)
+  for run in runs {
+    if text.starts_with(run) { rest = min(rest, fewest(text[run.size..], runs)) }
+  }
+
+  rest + 1
+}
+
+pub fn without(runs: [Text], run: Str) -> List<Text> { runs.filter(other => other != run) }
+
+fn definitions(runs: [Text]) -> Int { runs.sum(run => 1 + fewest(run, without(runs, run))) }
+
+pub fn space(words: [Text], runs: [Text]) -> Int {
+  words.sum(word => fewest(word, runs)) + definitions(runs)
+}
+
+// A new sign can only shorten the words that have its letters.
+pub fn saving(words: [Text], runs: [Text], run: Text) -> Int {
+  touched = words.filter(word => word.contains(run))
+  space(touched, runs) - space(touched, runs + [run])
+}
+
+// Every run in the words that has no sign yet. A sign for any other letters could never be used.
+pub fn new_runs(words: [Text], runs: [Text]) -> List<Text> {
+  var seen = Set.of(runs), found = List<Text>()
+  for word in words {
+    for from in 0..word.size {
+      for to in from + 2..=word.size {
+        if seen.add(word[from..to]) { found.push(word[from..to]) }
+      }
+    }
+  }
+
+  found
+}
+
+// The hasty pupil's signs, in the order that he invents them.
+pub fn hasty_signs(words: [Text]) -> List<Text> {
+  var runs = List<Text>()
+  while runs.size < 12 {
+    best =
+      new_runs(words, runs).min_by(run => (-saving(words, runs, run), -run.size, run)) else break
+    if saving(words, runs, best) <= 0 { break }
+    runs.push(best)
+  }
+
+  runs
+}
+
+fn hasty_on_lesson(number: Int) -> (Text, Int) {
+  words = curriculum[number - 1].words
+  runs = hasty_signs(words)
+  (runs.join(" "), space(words, runs))
+}
+
+test hasty_on_lesson {
+  1 => ("IGHT ING OUND RING", 67)
+  2 => ("TABLE OUNT AIN ABLE COUNT TAIN", 79)
+  5 => ("NDING UNDER AND ING STAND ENDING NDER LUNDER", 82)
+}
 
 type Move =
   | pick(line: Int, from: Int, length: Int)
@@ -34,24 +100,9 @@ data Model {
 
 fn Model.runs(self) -> List<Text> { @signs.map(sign => sign.run) }
 
-// Tries every way to write the text.
-pub fn fewest(text: Str, runs: [Text]) -> Int {
-  if text.is_empty() { return 0 }
-  var rest = fewest(text[1..], runs)
-  for run in runs {
-    if text.starts_with(run) { rest = min(rest, fewest(text[run.size..], runs)) }
-  }
-
-  rest + 1
-}
-
-pub fn without(runs: [Text], run: Str) -> List<Text> { runs.filter(other => other != run) }
-
 fn Model.words(self, runs: [Text]) -> Int { @lesson.words.sum(word => fewest(word, runs)) }
 
-pub fn definitions(runs: [Text]) -> Int { runs.sum(run => 1 + fewest(run, without(runs, run))) }
-
-fn Model.space(self, runs: [Text]) -> Int { @words(runs) + definitions(runs) }
+fn Model.space(self, runs: [Text]) -> Int { space(@lesson.words, runs) }
 
 fn Model.change_to(edit self, signs: [Invented]) {
   @past.push(@signs)
@@ -145,12 +196,12 @@ fn Model.play(edit self, tab: BrowserTab, move: Move) {
 }
 
 fn Model.expect_shown(self, tab: BrowserTab) {
-  (space, listed) = (@space(@runs()), @runs().sorted_by(run => run.size))
-  expect runs_listed(tab) == listed and marks_drawn(tab) == space
-  expect tab.count(css(".spilled")) == max(0, space - @lesson.capacity)
+  (total, listed) = (@space(@runs()), @runs().sorted_by(run => run.size))
+  expect runs_listed(tab) == listed and marks_drawn(tab) == total
+  expect tab.count(css(".spilled")) == max(0, total - @lesson.capacity)
   expect tab.texts(css(".count b, .legend .key"))
-    == ["{space}", "Definitions {definitions(@runs())}", "Words {@words(@runs())}"]
-  expect tab.texts(css(".worth")) == listed.map(run => worth(@space(without(@runs(), run)) - space))
+    == ["{total}", "Definitions {definitions(@runs())}", "Words {@words(@runs())}"]
+  expect tab.texts(css(".worth")) == listed.map(run => worth(@space(without(@runs(), run)) - total))
   for word in @lesson.words {
     label = "{word}, {fewest(word, @runs()).with_noun("mark", "marks")}"
     expect tab.is_visible(css("[aria-label='{label}']"))
@@ -171,14 +222,8 @@ fn Model.expect_shown(self, tab: BrowserTab) {
   expect tab.count(css(".shelf .seal.masterly")) == if is_gold { 1 } else { 0 }
 }
 
-fn worth(saving: Int) -> Text {
-  if saving == 0 {
-    "saves nothing"
-  } else if saving > 0 {
-    "saves {saving}"
-  } else {
-    "wastes {-saving}"
-  }
+fn worth(saved: Int) -> Text {
+  if saved == 0 { "saves nothing" } else if saved > 0 { "saves {saved}" } else { "wastes {-saved}" }
 }
 
 fn play_beside_model(lesson: Lesson, moves: [Move]) -> Model {

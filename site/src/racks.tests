@@ -4,7 +4,7 @@ import ./play { invent, runs_listed }
 
 with test_tabs
 
-const ears = "HEAR,HEARD,HEART,HEARTH,EARTH,EARLY,EARN,LEARN,PEARL,SEARCH,"
+const rhymes = "HEAR,HEARD,HEART,HEARTH,EARTH,EARLY,EARN,LEARN,PEARL,SEARCH,"
   + "BEAR,PEAR,WEAR,TEAR,NEAR,DEAR,FEAR,CLEAR,YEAR,APPEAR"
 
 const numbers = "ONE,TWO,THREE,FOUR,FIVE,SIX,SEVEN,EIGHT,NINE,TEN,"
@@ -38,7 +38,7 @@ fn expect_both_kept(tab: BrowserTab) {
 test "the house lists one's own homework and a friend's, and brings back their signs" {
   set_time_limit(120s)
   tab = open_tab("/")
-  set_homework(tab, ears)
+  set_homework(tab, rhymes)
   invent(tab, "EAR")
   tab.click("Hand it in")
   tab.visit("/?words={numbers}")
@@ -48,34 +48,34 @@ test "the house lists one's own homework and a friend's, and brings back their s
 
 test "it does the same with what the page saved before there was a house" {
   tab = open_tab("/")
-  text = `{"work":{"$ears":{"list":{"signs":[{"run":"EAR","pigment":0}]},"best":57},`
-    + `"$numbers":{"list":{"signs":[{"run":"TEEN","pigment":0}]}}},"latest_homework":"$ears"}`
-  tab.store(:local, "satchel", text.replace("$ears", ears).replace("$numbers", numbers))
+  text = `{"work":{"$rhymes":{"list":{"signs":[{"run":"EAR","pigment":0}]},"best":57},`
+    + `"$numbers":{"list":{"signs":[{"run":"TEEN","pigment":0}]}}},"latest_homework":"$rhymes"}`
+  tab.store(:local, "satchel", text.replace("$rhymes", rhymes).replace("$numbers", numbers))
   expect_both_kept(tab)
 }
 
 test "homework that was only set is listed once, in alphabetical order, and namesakes are told apart" {
   tab = open_tab("/")
   tab.store(:local, "satchel", `{"work":{},"latest_homework":"` + numbers + `"}`)
-  spear = ears.replace("APPEAR", "SPEAR")
-  for words in [spear, ears, "ACE,{numbers[4..]}", spear] { set_homework(tab, words) }
+  spear = rhymes.replace("APPEAR", "SPEAR")
+  for words in [spear, rhymes, "ACE,{numbers[4..]}", spear] { set_homework(tab, words) }
   tab.reload()
   expect homework_listed(tab) == [
     "ACE TWO THREE untouched",
-    "{ears.replace(",", " ")} untouched",
+    "{rhymes.replace(",", " ")} untouched",
     "{spear.replace(",", " ")} untouched, open now",
     "ONE TWO THREE untouched",
   ]
 }
 
 test "a friend's homework is listed only while it has signs or a seal" {
-  (tab, other) = (open_tab("/"), open_tab("/?words={ears}"))
+  (tab, other) = (open_tab("/"), open_tab("/?words={rhymes}"))
   expect homework_listed(tab) == []
   invent(other, "EAR")
   expect homework_listed(tab) == ["HEAR HEARD HEART begun"]
   other.click("Flatten all")
   expect homework_listed(tab) == []
-  invent(other, homework.set_lesson(ears).answer.join(" "))
+  invent(other, homework.set_lesson(rhymes).answer.join(" "))
   other.click("Hand it in")
   other.press("escape")
   other.click("Flatten all")
@@ -86,7 +86,7 @@ test "lessons, exercises and garbled ids aren't homework" {
   tab = open_tab("/")
   text =
     `{"work":{"1":{"best":70},"easy-1":{"best":90},"$lower":{"best":57}},"latest_homework":"A,B"}`
-  tab.store(:local, "satchel", text.replace("$lower", ears.lower_ascii()))
+  tab.store(:local, "satchel", text.replace("$lower", rhymes.lower_ascii()))
   expect homework_listed(tab) == [] and tab.is_visible("1 of 100 sealed, 0 gold")
   expect tab.has_text(css(".house"), "There’s no homework here yet.")
 }

@@ -1,10 +1,6 @@
+import ./lessons
+import ./samples { list_of }
 import ./shapes { Peg, Wedge }
-
-fn list_of(runs: [Str]) -> SignList {
-  var list = SignList()
-  for run in runs { list.invent(run) }
-  list
-}
 
 test "signs are listed shortest first, and otherwise as they were invented" {
   expect list_of(["RING", "ING", "IGHT", "ER"]).runs() == ["ER", "ING", "RING", "IGHT"]
@@ -22,7 +18,7 @@ test "a sign needs two to fourteen capital letters that have no sign yet" {
 }
 
 test "there is no thirteenth sign" {
-  var list = list_of("AA BB CC DD EE FF GG HH II JJ KK LL".words().list())
+  var list = list_of(lessons.listed("AA BB CC DD EE FF GG HH II JJ KK LL"))
   expect list.invent("MM") fails Refusal.list_is_full
 }
 
