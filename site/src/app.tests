@@ -1,5 +1,5 @@
 import test_tabs { css, open_tab }
-import ./play
+import ./play { are_stacked, invent, open_screen }
 
 with test_tabs
 
@@ -19,9 +19,8 @@ test "the help's example shows a sign paying for itself" {
 }
 
 test "the page fits a phone, where the stylus stays in reach" {
-  tab = open_tab("/?lesson=5")
-  tab.resize(360, 740)
-  play.invent(tab, "ING UNDERSTANDING")
+  tab = open_screen("/?lesson=5", 360, 740)
+  invent(tab, "ING UNDERSTANDING")
   expect not tab.overflows_horizontally(css("html"))
     and not tab.overflows_horizontally(css(".lesson"))
   button = tab.bounding_box("Invent")
@@ -29,10 +28,9 @@ test "the page fits a phone, where the stylus stays in reach" {
 }
 
 test "on a phone, inventing doesn't scroll the tablet away, and the verdict is in view" {
-  tab = open_tab("/")
-  tab.resize(360, 740)
+  tab = open_screen("/", 360, 740)
   top = tab.bounding_box(css(".tablet")).y
-  play.invent(tab, "ING IGHT OUND")
+  invent(tab, "ING IGHT OUND")
   expect tab.bounding_box(css(".tablet")).y == top
   tab.click("Hand it in")
   verdict = tab.bounding_box(css(".outcome"))
@@ -40,17 +38,16 @@ test "on a phone, inventing doesn't scroll the tablet away, and the verdict is i
 }
 
 test "on a phone, the signs and the hints come between the tablet and the word list" {
-  tab = open_tab("/")
-  tab.resize(each(320, 430), 740)
-  play.invent(tab, "ING IGHT")
-  expect play.are_stacked(tab, ".tablet .signs .big-brother .lesson")
+  tab = open_screen("/", each(320, 430), 740)
+  invent(tab, "ING IGHT")
+  expect are_stacked(tab, ".tablet .signs .big-brother .lesson")
   tab.click("Ask an older pupil")
-  expect play.are_stacked(tab, ".tablet .signs .speech .lesson")
+  expect are_stacked(tab, ".tablet .signs .speech .lesson")
 }
 
 test "random play breaks nothing" {
   set_time_limit(120s)
   tab = open_tab("/")
-  play.invent(tab, "ING RING IGHT OUND")
+  invent(tab, "ING RING IGHT OUND")
   tab.run_random_steps(150)
 }

@@ -1,6 +1,6 @@
 import json
 import test_tabs { BrowserTab, css, open_tab }
-import ./play { invent, marks_drawn }
+import ./play { click_beside_dialog, invent, lift_last_wedge, marks_drawn }
 
 with test_tabs
 
@@ -45,9 +45,7 @@ test "a new shape can be canceled, or kept and then undone" {
   press_wedge(tab, "Row 1, column 1", "Row 2, column 2")
   tab.click("Cancel")
   expect wedges_in_head(tab) == 4
-  tab.click("Reshape ING")
-  tab.click("Lift the last wedge")
-  tab.click("Keep this shape")
+  lift_last_wedge(tab, "ING")
   expect wedges_in_head(tab) == 3
   tab.click("Undo")
   expect wedges_in_head(tab) == 4
@@ -56,7 +54,7 @@ test "a new shape can be canceled, or kept and then undone" {
 test "a stray click beside the dialog doesn't lose the drawing, and Escape still cancels it" {
   tab = open_cutter()
   press_wedge(tab, "Row 1, column 1", "Row 2, column 2")
-  play.click_beside_dialog(tab)
+  click_beside_dialog(tab)
   expect tab.count(css(".pad .wedge")) == 1
   tab.press("escape")
   expect tab.count(css("dialog")) == 0 and wedges_in_head(tab) == 4

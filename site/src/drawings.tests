@@ -1,7 +1,6 @@
 // Drawings where they're awkward: beside a sign that looks the same, between tabs, and in storage.
-import test_tabs { BrowserTab, css, open_tab }
-import ./handwriting { keep, listed, offered }
-import ./play { invent, marks_drawn, runs_listed }
+import test_tabs { css, open_tab }
+import ./play { invent, marks_drawn, reshape, runs_listed, shape_listed, shape_offered }
 import ./samples { exercise, hook, post, roof }
 import ./shapes { stock }
 
@@ -15,16 +14,18 @@ test "a drawing that another sign has gives way to stock wedges, and is still re
   set_time_limit(120s)
   tab = open_tab("/")
   invent(tab, "IGHT")
-  keep(tab, "IGHT", post)
+  reshape(tab, "IGHT", post)
   tab.click("Flatten IGHT")
   invent(tab, "ING")
-  keep(tab, "ING", post)
-  expect offered(tab, "IGHT") == stock[1]
+  reshape(tab, "ING", post)
+  expect shape_offered(tab, "IGHT") == stock[1]
   tab.click("Invent")
-  expect listed(tab, "IGHT") == stock[1] and listed(tab, "ING") == post and marks_drawn(tab) == 75
+  expect shape_listed(tab, "IGHT") == stock[1]
+    and shape_listed(tab, "ING") == post
+    and marks_drawn(tab) == 75
   tab.click("Flatten all")
   invent(tab, "IGHT ING")
-  expect listed(tab, "IGHT") == post and listed(tab, "ING") == stock[1]
+  expect shape_listed(tab, "IGHT") == post and shape_listed(tab, "ING") == stock[1]
 }
 
 test "a stock shape that was kept replaces a drawing, but isn't given to another pigment" {
@@ -32,11 +33,11 @@ test "a stock shape that was kept replaces a drawing, but isn't given to another
   tab = open_tab("/")
   tab.store(:local, "drawings", text_of([("IGHT", post)]))
   invent(tab, "ING IGHT")
-  keep(tab, "IGHT", stock[1])
+  reshape(tab, "IGHT", stock[1])
   tab.click("Flatten all")
-  expect offered(tab, "IGHT") == stock[0]
+  expect shape_offered(tab, "IGHT") == stock[0]
   invent(tab, "IGHT ING")
-  expect listed(tab, "IGHT") == stock[0] and listed(tab, "ING") == stock[1]
+  expect shape_listed(tab, "IGHT") == stock[0] and shape_listed(tab, "ING") == stock[1]
 }
 
 test "homework uses drawings too, and they change no seal" {
@@ -53,7 +54,8 @@ test "homework uses drawings too, and they change no seal" {
 
   expect drawn.texts(css(".judgment")) == plain.texts(css(".judgment"))
   drawn.click("Back to the tablet")
-  expect listed(drawn, lesson.answer[0]) == post and listed(drawn, lesson.answer[1]) == stock[1]
+  expect shape_listed(drawn, lesson.answer[0]) == post
+    and shape_listed(drawn, lesson.answer[1]) == stock[1]
 }
 
 test "the picture and the offer to forget follow what another tab does" {
@@ -62,12 +64,12 @@ test "the picture and the offer to forget follow what another tab does" {
   invent(first, "IGHT")
   invent(second, "IGHT")
   second.click("Reshape IGHT")
-  keep(first, "IGHT", post)
+  reshape(first, "IGHT", post)
   first.click("Flatten IGHT")
-  expect offered(first, "IGHT") == post
+  expect shape_offered(first, "IGHT") == post
   second.click("Forget my drawing")
   first.click("Invent")
-  expect listed(first, "IGHT") == stock[0] and listed(second, "IGHT") == stock[0]
+  expect shape_listed(first, "IGHT") == stock[0] and shape_listed(second, "IGHT") == stock[0]
 
   // Neither has touched the other's signs, so each can still undo its own.
   expect first.is_enabled("Undo") and second.is_enabled("Undo")
@@ -80,18 +82,18 @@ test "a tab that slept through a change of drawing gives the sign the picture th
   (before, after) = each((with_post, with_roof), (with_post, empty), (empty, with_roof))
   tab = open_tab("/")
   tab.store(:local, "drawings", before)
-  shown = offered(tab, "IGHT")
+  shown = shape_offered(tab, "IGHT")
   expect shown == if before == empty { stock[0] } else { post }
   tab.store(:local, "drawings", after, is_heard: false)
   tab.click("Invent")
-  expect listed(tab, "IGHT") == shown and tab.stored(:local, "drawings") == after
+  expect shape_listed(tab, "IGHT") == shown and tab.stored(:local, "drawings") == after
 }
 
 test "a tab that slept through another's sign doesn't make a twin of it" {
   set_time_limit(120s)
   tab = open_tab("/")
   tab.store(:local, "drawings", text_of([("IGHT", post)]))
-  expect offered(tab, "IGHT") == post
+  expect shape_offered(tab, "IGHT") == post
   theirs = `{"run":"ING","pigment":0,"own_shape":` + json.encode(post) + "}"
   tab.store(
     :local,
@@ -100,14 +102,14 @@ test "a tab that slept through another's sign doesn't make a twin of it" {
     is_heard: false,
   )
   tab.click("Invent")
-  expect listed(tab, "ING") == post and listed(tab, "IGHT") == stock[1]
+  expect shape_listed(tab, "ING") == post and shape_listed(tab, "IGHT") == stock[1]
 }
 
 test "keeping and forgetting build on another tab's drawings, whether or not this tab heard" {
   set_time_limit(120s)
   tab = open_tab("/")
   invent(tab, "ING")
-  keep(tab, "ING", post)
+  reshape(tab, "ING", post)
   tab.click("Reshape ING")
   theirs = text_of([("ING", roof), ("OUND", hook)])
   tab.store(:local, "drawings", theirs, is_heard: each(true, false))
@@ -115,8 +117,8 @@ test "keeping and forgetting build on another tab's drawings, whether or not thi
   tab.click(label)
   tab.reload()
   tab.click("Flatten ING")
-  expect offered(tab, "OUND") == hook
-  expect offered(tab, "ING") == if label == "Keep this shape" { post } else { stock[0] }
+  expect shape_offered(tab, "OUND") == hook
+  expect shape_offered(tab, "ING") == if label == "Keep this shape" { post } else { stock[0] }
 }
 
 test "a damaged drawing gives stock wedges, and spares the others" {
@@ -130,9 +132,9 @@ test "a damaged drawing gives stock wedges, and spares the others" {
     `{"by_run":{"ING":` + damaged + `,"IGHT":` + json.encode(post) + "}}",
   )
   invent(tab, "ING OUND")
-  keep(tab, "OUND", hook)
+  reshape(tab, "OUND", hook)
   tab.reload()
-  expect listed(tab, "ING") == stock[0] and offered(tab, "IGHT") == post
+  expect shape_listed(tab, "ING") == stock[0] and shape_offered(tab, "IGHT") == post
 }
 
 test "drawings that can't be read at all cost no signs, and are set aside whole" {
@@ -142,8 +144,8 @@ test "drawings that can't be read at all cost no signs, and are set aside whole"
   text = each(`{"by_run":{"IGHT":[`, `{"by_run":[1]}`)
   tab.store(:local, "drawings", text)
   tab.reload()
-  expect runs_listed(tab) == ["ING"] and offered(tab, "IGHT") == stock[1]
-  keep(tab, "ING", hook)
+  expect runs_listed(tab) == ["ING"] and shape_offered(tab, "IGHT") == stock[1]
+  reshape(tab, "ING", hook)
   expect tab.stored(:local, "drawings.unread") == text
 }
 
@@ -152,7 +154,7 @@ test "a drawing lasts for the visit when nothing can be saved" {
   tab = open_tab("/")
   tab.set_storage_full(true)
   invent(tab, "IGHT")
-  keep(tab, "IGHT", post)
+  reshape(tab, "IGHT", post)
   tab.click("Lesson 2: The counting house")
-  expect offered(tab, "IGHT") == post
+  expect shape_offered(tab, "IGHT") == post
 }

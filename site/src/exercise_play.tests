@@ -3,19 +3,13 @@ import json
 import test_tabs { BrowserTab, css, open_tab, role }
 import ./exercises
 import ./model
-import ./play { forecast, invent, marks_drawn, runs_listed, title }
+import ./play {
+  are_stacked, earn_seal, forecast, invent, lift_last_wedge, marks_drawn, open_screen, runs_listed,
+  set_homework, title,
+}
 import ./samples { exercise, middling_but }
 
 with test_tabs
-
-// This leaves the teacher's reading open. A sign for ZZ wastes three marks, which Easy's clay
-// holds.
-pub fn earn_seal(tab: BrowserTab, id: Str, is_gold: Bool = true) {
-  tab.visit("/?exercise={id}")
-  invent(tab, exercise(id).answer.join(" "))
-  if not is_gold { invent(tab, "ZZ") }
-  tab.click("Hand it in")
-}
 
 fn follow_hints(tab: BrowserTab) {
   for _ in 0..24 {
@@ -73,7 +67,7 @@ test "an exercise has forecasts, undo and reshaping, and shares its signs only w
   invent(tab, "SIDE ILL")
   invent(next, "ROUND")
   tab.click("Undo")
-  for label in ["Reshape SIDE", "Lift the last wedge", "Keep this shape"] { twin.click(label) }
+  lift_last_wedge(twin, "SIDE")
   expect tab.count(css("[aria-label='Reshape SIDE'] .wedge")) == 3
   expect [tab, twin, next].map(shown => runs_listed(shown).join(" ")) == ["SIDE", "SIDE", "ROUND"]
   expect runs_listed(open_tab("/?lesson=1")) == []
@@ -85,9 +79,7 @@ test "an exercise's words, typed as homework, are a lesson of their own" {
   earn_seal(tab, id)
   tab.press("escape")
   before = tab.screen()
-  tab.click("Set your own homework")
-  tab.type("Your words", exercise(id).words.join(" "))
-  tab.click("Cut the clay")
+  set_homework(tab, exercise(id).words.join(" "))
   expect title(tab) == "Homework of your own" and runs_listed(tab) == []
   expect id == "easy-1" or not tab.has_text(css(".count"), "room for 88.")
 
@@ -110,10 +102,9 @@ test "Next lesson goes round to the last exercise that has no seal, and then is 
 
 test "on a small phone, the longest exercise fits, and is named above its tablet" {
   longest = exercises.catalog.max_by(one => one.lesson.letter_count()) else panic("there are none")
-  tab = open_tab("/?exercise={longest.lesson.id}")
-  tab.resize(320, 640)
+  tab = open_screen("/?exercise={longest.lesson.id}", 320, 640)
   expect tab.texts(css(".exercise-name")) == [longest.lesson.title]
-  expect play.are_stacked(tab, ".shelf .exercise-name .gauge .tablet")
+  expect are_stacked(tab, ".shelf .exercise-name .gauge .tablet")
   expect not tab.overflows_horizontally(css("html"))
     and not tab.overflows_horizontally(css(".lesson"))
 }

@@ -1,5 +1,5 @@
 import test_tabs { css, open_tab, role }
-import ./play { invent, marks_drawn, open_still_tab }
+import ./play { invent, marks_drawn, open_screen }
 import ./reader { read_each, read_tablet }
 
 with test_tabs
@@ -31,7 +31,7 @@ test "the teacher reads the lesson back, and seals it" {
 }
 
 test "in the reading, each word is beside its own marks, drawn as they are on the tablet" {
-  tab = open_still_tab("/")
+  tab = open_screen("/", is_still: true)
   invent(tab, "RING IGHT ING OUND")
   signs = read_tablet(tab).signs
   tab.click("Hand it in")
@@ -150,8 +150,12 @@ test "the teacher gives no seal to a tablet that another tab has made since" {
 }
 
 test "on a phone, the teacher's reading doesn't cut off a long word" {
-  tab = open_still_tab("/?words=recommendation,nation,station,a,b,c,d,e,f,g,h,i,j,k,l,m,n,o,p,q")
-  tab.resize(360, 740)
+  tab = open_screen(
+    "/?words=recommendation,nation,station,a,b,c,d,e,f,g,h,i,j,k,l,m,n,o,p,q",
+    360,
+    740,
+    is_still: true,
+  )
   invent(tab, "ATION")
   tab.click("Hand it in")
   expect not tab.overflows_horizontally(css(".reading li"))

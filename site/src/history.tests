@@ -1,6 +1,6 @@
 // An address that's reached by Back or Forward shows what it shows when it's loaded.
 import test_tabs { BrowserTab, css, open_tab, role }
-import ./play { invent, title }
+import ./play { invent, marks_drawn, title }
 
 with test_tabs
 
@@ -62,5 +62,5 @@ test "Back and Forward keep the steps that can be undone" {
   tab.back()
   tab.click("Cancel")
   tab.press("ctrl+z")
-  expect play.marks_drawn(tab) == 106
+  expect marks_drawn(tab) == 106
 }

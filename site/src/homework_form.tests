@@ -1,5 +1,5 @@
-import test_tabs { BrowserTab, css, open_tab, role }
-import ./play { invent, marks_drawn }
+import test_tabs { css, open_tab, role }
+import ./play { click_beside_dialog, invent, marks_drawn, runs_listed, set_homework }
 import ./samples { ears }
 
 with test_tabs
@@ -9,10 +9,7 @@ const teens = "thirteen fourteen fifteen sixteen seventeen eighteen nineteen a b
 
 test "homework can be set, played, and sent to a friend" {
   tab = open_tab("/")
-  tab.click("Set your own homework")
-  tab.type("Your words", teens)
-  expect tab.is_visible("20 of 20 words")
-  tab.click("Cut the clay")
+  expect set_homework(tab, teens) == "20 of 20 words"
   expect tab.texts(css(".count")) == ["81 marks, and room for 67. 14 too many"]
   invent(tab, "TEEN")
   tab.click("Hand it in")
@@ -24,9 +21,7 @@ test "homework can be set, played, and sent to a friend" {
 
 test "the latest homework is offered again, and still has its signs" {
   tab = open_tab("/")
-  tab.click("Set your own homework")
-  tab.type("Your words", teens)
-  tab.click("Cut the clay")
+  set_homework(tab, teens)
   invent(tab, "TEEN")
   tab.visit("/?lesson=3")
   tab.click("Set your own homework")
@@ -36,9 +31,7 @@ test "the latest homework is offered again, and still has its signs" {
 
 test "a mistake is explained, and what was typed is kept" {
   tab = open_tab("/")
-  tab.click("Set your own homework")
-  tab.type("Your words", "ring, sing")
-  tab.click("Cut the clay")
+  set_homework(tab, "ring, sing")
   expect tab.texts(role(:alert)) == ["A lesson has 20 words, and this has 2."]
   expect tab.value("Your words") == "ring, sing"
   tab.click("Cancel")
@@ -49,7 +42,7 @@ test "a stray click beside the form doesn't lose the words, and Escape still can
   tab = open_tab("/")
   tab.click("Set your own homework")
   tab.type("Your words", teens)
-  play.click_beside_dialog(tab)
+  click_beside_dialog(tab)
   expect tab.count(css("dialog")) == 1 and tab.value("Your words") == teens
   tab.press("escape")
   expect tab.count(css("dialog")) == 0
@@ -57,7 +50,6 @@ test "a stray click beside the form doesn't lose the words, and Escape still can
 
 test "each other kind of mistake has its own explanation" {
   tab = open_tab("/")
-  tab.click("Set your own homework")
   for (words, explanation) in [
     ("ring don't", "“don't” has something in it besides the letters A to Z."),
     ("ring characteristics", "CHARACTERISTICS has more than 14 letters."),
@@ -67,8 +59,7 @@ test "each other kind of mistake has its own explanation" {
       "No sign would save anything. Try words that have more in common.",
     ),
   ] {
-    tab.type("Your words", words)
-    tab.click("Cut the clay")
+    set_homework(tab, words)
     expect tab.texts(role(:alert)) == [explanation]
   }
 }
@@ -89,25 +80,17 @@ test "a hint can point at a run that repeats within one word" {
   expect tab.texts(css(".speech")) == ["“Look at the first 3 letters of CHACHACHACHA.”"]
 }
 
-fn paste_homework(tab: BrowserTab, text: Str) {
-  tab.click("Set your own homework")
-  tab.type("Your words", "")
-  tab.paste("Your words", text)
-  expect tab.is_visible("20 of 20 words")
-  tab.click("Cut the clay")
-}
-
 test "words that are pasted with any kind of space between them are the same homework" {
   set_time_limit(120s)
   tab = open_tab("/")
-  paste_homework(tab, ears.join("\u{a0}"))
+  expect set_homework(tab, ears.join("\u{a0}"), is_pasted: true) == "20 of 20 words"
   expect tab.texts(css(".count, .teacher"))
     == ["92 marks, and room for 58. 34 too many", "Teacher’s best 54"]
   invent(tab, "EAR")
   address = tab.address()
   for gap in [" ", ",\u{a0}", "\u{202f}", "\u{3000}"] {
-    paste_homework(tab, ears.join(gap))
-    expect tab.address() == address and play.runs_listed(tab) == ["EAR"] and marks_drawn(tab) == 56
+    expect set_homework(tab, ears.join(gap), is_pasted: true) == "20 of 20 words"
+    expect tab.address() == address and runs_listed(tab) == ["EAR"] and marks_drawn(tab) == 56
   }
 
   tab.visit("/?words={ears.join("%C2%A0")}")
@@ -118,6 +101,7 @@ test "words that are pasted with any kind of space between them are the same hom
 
 test "among non-breaking spaces, a word with an accent is still refused, and is named by itself" {
   tab = open_tab("/")
-  paste_homework(tab, ears.join("\u{a0}").replace("PEARL", "CAFÉ"))
+  expect set_homework(tab, ears.join("\u{a0}").replace("PEARL", "CAFÉ"), is_pasted: true)
+    == "20 of 20 words"
   expect tab.texts(role(:alert)) == ["“CAFÉ” has something in it besides the letters A to Z."]
 }

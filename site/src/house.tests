@@ -1,13 +1,7 @@
 import test_tabs { BrowserTab, css, open_tab }
-import ./exercise_play { earn_seal }
-import ./play { invent, runs_listed, title }
+import ./play { are_stacked, earn_seal, enter_room, invent, open_screen, runs_listed, title }
 
 with test_tabs
-
-pub fn enter(tab: BrowserTab, room: Str) {
-  if tab.count(css(".house")) == 0 { tab.click("The tablet house") }
-  tab.click(css("[role=tab] b", text: room))
-}
 
 test "the house shows how far each exercise has come, and opens the one that's chosen" {
   set_time_limit(120s)
@@ -32,7 +26,7 @@ test "the house shows how far each exercise has come, and opens the one that's c
   expect tab.texts(css(".tally"))
     == ["2 of 100 sealed, 1 gold", "0 of 100 sealed, 0 gold", "0 of 100 sealed, 0 gold"]
   for room in ["Middling", "Hard"] {
-    enter(tab, room)
+    enter_room(tab, room)
     expect tab.count(css(".rack .untouched")) == 100 and tab.count(css(".rack .open")) == 0
   }
 
@@ -74,7 +68,7 @@ test "opening it changes no signs, seals or undo" {
   tab.press("escape")
   tab.click("Undo")
   saved = tab.stored(:local, "satchel")
-  enter(tab, "Hard")
+  enter_room(tab, "Hard")
   tab.press("ctrl+z")
   tab.click("Close")
   expect tab.stored(:local, "satchel") == saved and tab.is_enabled("Redo")
@@ -84,8 +78,7 @@ test "opening it changes no signs, seals or undo" {
 
 test "it works by keyboard, and the arrows follow the rows as they're drawn" {
   set_time_limit(120s)
-  tab = open_tab("/")
-  tab.resize(each(320, 544, 545, 1280), 740)
+  tab = open_screen("/", each(320, 544, 545, 1280), 740)
   tab.press_in("The tablet house", "enter")
   for key in ["tab", "tab", "right", "right", "tab", "tab"] { tab.press(key) }
   expect tab.is_focused("Hard 1, untouched")
@@ -112,8 +105,7 @@ fn is_on_screen(tab: BrowserTab, selector: Str) -> Bool {
 
 test "after lesson 7 it opens in place of the reading, and fits a small phone" {
   set_time_limit(120s)
-  tab = play.open_still_tab("/?lesson=7")
-  tab.resize(320, 640)
+  tab = open_screen("/?lesson=7", 320, 640, is_still: true)
   expect is_on_screen(tab, ".shelf > :last-child")
     and is_on_screen(tab, "[aria-label='How to play']")
   invent(tab, "ON RE AT ENT ATE ION TENT ATION NOTION")
@@ -131,7 +123,7 @@ test "after lesson 7 it opens in place of the reading, and fits a small phone" {
   tab.click("Close")
   expect tab.count(css("dialog")) == 0 and tab.count(css(".hand-in:focus-within")) == 1
   expect runs_listed(tab).size == 9
-  expect play.are_stacked(tab, ".tablet .signs>ul .big-brother .lesson")
+  expect are_stacked(tab, ".tablet .signs>ul .big-brother .lesson")
   expect is_on_screen(tab, "[aria-label=Undo]")
   tab.click("Undo")
   expect runs_listed(tab).join(" ") == "ON RE AT ENT ATE ION TENT ATION"

@@ -1,6 +1,6 @@
 // The keys for Undo and Redo.
 import test_tabs { BrowserTab, css, open_tab }
-import ./play { invent, marks_drawn, runs_listed }
+import ./play { click_beside_dialog, invent, marks_drawn, runs_listed }
 
 with test_tabs
 
@@ -63,7 +63,7 @@ fn go_to(tab: BrowserTab, place: Place) {
     :in_empty_form => tab.click("Set your own homework")
     :beside_form => {
       tab.click("Set your own homework")
-      play.click_beside_dialog(tab)
+      click_beside_dialog(tab)
     }
     :in_reshaping => tab.click("Reshape ING")
     :on_a_tool_thats_disabled => for label in ["Reshape ING", "Smooth it over"] { tab.click(label) }

@@ -1,17 +1,9 @@
 // Dialogs can be read with large text, on a small screen.
 import test_tabs { BoundingBox, BrowserTab, css }
 import ./lessons { curriculum }
-import ./play { invent }
+import ./play { invent, open_screen }
 
 with test_tabs
-
-// A test can't set the browser's font size. But the page is measured in rems, so it's laid out as
-// it is with the usual 16 pixels, on a screen that's smaller in proportion.
-fn open_with_font(address: Str, font_size: Int, width: Int, height: Int) -> BrowserTab {
-  tab = play.open_screen(address, width * 16 / font_size, height * 16 / font_size, true)
-  tab.set_reduced_motion(true)
-  tab
-}
 
 fn scroll_dialog(tab: BrowserTab, pixels: F64) { tab.scroll_by(css("dialog"), 0.0, pixels) }
 
@@ -51,7 +43,7 @@ fn is_each_seen(tab: BrowserTab, target: Str, together: Int = 1, cover: Str? = n
 test "with large text on a phone, the teacher's reading can be read, and a sign reshaped" {
   set_time_limit(120s)
   (width, height) = each((360, 640), (320, 568))
-  tab = open_with_font("/", 24, width, height)
+  tab = open_screen("/", width, height, font_size: 24, is_touch: true, is_still: true)
   invent(tab, "ING IGHT OUND")
   tab.click("Hand it in")
   expect tab.texts(css(".read")) == curriculum[0].words
@@ -109,7 +101,7 @@ const screens: List<(Int, Int, Int)> = [
 test "every dialog can be read by scrolling up and down, and at most half of it stays in place" {
   set_time_limit(240s)
   (font_size, width, height) = screens[each(0..screens.size)]
-  tab = open_with_font("/", font_size, width, height)
+  tab = open_screen("/", width, height, font_size: font_size, is_touch: true, is_still: true)
   invent(tab, "ING IGHT OUND")
   for label in ["How to play", "Hand it in", "The tablet house", "Set your own homework"] {
     tab.click(label)
@@ -137,7 +129,7 @@ test "every dialog can be read by scrolling up and down, and at most half of it 
 }
 
 test "no word of the help's examples is broken between lines" {
-  tab = open_with_font("/", each(16, 24), 320, 568)
+  tab = open_screen("/", 320, 568, font_size: each(16, 24), is_touch: true, is_still: true)
   tab.click("How to play")
   marks = tab.bounding_boxes(css(".example :is(.head, .definition, .word)"))
   firsts = tab.bounding_boxes(css(".example .first"))

@@ -1,6 +1,6 @@
 // Nothing that was opened, asked or pointed at stays on the page once what it was about has gone.
 import test_tabs { BrowserTab, css, open_tab }
-import ./play { invent }
+import ./play { invent, set_homework }
 
 with test_tabs
 
@@ -27,9 +27,7 @@ test "nothing is left over from another lesson or from other signs" {
   (tab, other) = (open_tab("/?words={shared_words},I"), open_tab("/?words={shared_words},J"))
   invent(tab, "ING OUND IGHT")
   invent(other, "ING OUND IGHT")
-  tab.click("Set your own homework")
-  tab.type("Your words", "{shared_words},J")
-  tab.click("Cut the clay")
+  set_homework(tab, "{shared_words},J")
   expect leftovers(tab) == 0
   begun = Begun.all[each(0..Begun.all.size)]
   begin(tab, begun)

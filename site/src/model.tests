@@ -2,9 +2,8 @@
 // way, has a hasty pupil of its own, and is played beside the page.
 import random
 import test_tabs { BrowserTab, css, open_tab }
-import ./handwriting
 import ./lessons { Lesson, curriculum }
-import ./play { forecast, marks_drawn, runs_listed }
+import ./play { draw, forecast, marks_drawn, runs_listed, shape_listed, shape_offered }
 import ./samples { hook, post, roof }
 import ./shapes { Shape, stock }
 
@@ -129,14 +128,14 @@ fn Model.invent(edit self, tab: BrowserTab, run: Text) {
     else => stock[pigment]
   }
 
-  expect handwriting.offered(tab, run) == shape
+  expect shape_offered(tab, run) == shape
   tab.click("Invent")
   @change_to(@signs + [Invented { run, pigment, shape }])
 }
 
 fn Model.draw(edit self, tab: BrowserTab, place: Int, shape: Shape) {
   run = copy @signs[place].run
-  handwriting.draw(tab, run, shape)
+  draw(tab, run, shape)
   is_taken = @signs.any(sign => sign.run != run and sign.shape == shape)
   expect tab.is_disabled("Keep this shape") == is_taken
   tab.click(if is_taken { "Cancel" } else { "Keep this shape" })
@@ -208,7 +207,7 @@ fn Model.expect_shown(self, tab: BrowserTab) {
   }
 
   for sign in @signs {
-    expect handwriting.listed(tab, sign.run) == sign.shape
+    expect shape_listed(tab, sign.run) == sign.shape
     expect tab.name_of(css(".recut .pigment-{sign.pigment}")) == "the sign for {sign.run}"
   }
 

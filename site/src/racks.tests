@@ -1,6 +1,5 @@
 import test_tabs { BrowserTab, css, open_tab }
-import ./house { enter }
-import ./play { invent, runs_listed }
+import ./play { enter_room, invent, runs_listed, set_homework }
 
 with test_tabs
 
@@ -10,14 +9,8 @@ const rhymes = "HEAR,HEARD,HEART,HEARTH,EARTH,EARLY,EARN,LEARN,PEARL,SEARCH,"
 const numbers = "ONE,TWO,THREE,FOUR,FIVE,SIX,SEVEN,EIGHT,NINE,TEN,"
   + "ELEVEN,TWELVE,THIRTEEN,FOURTEEN,FIFTEEN,SIXTEEN,SEVENTEEN,EIGHTEEN,NINETEEN,TWENTY"
 
-fn set_homework(tab: BrowserTab, words: Str) {
-  tab.click("Set your own homework")
-  tab.type("Your words", words)
-  tab.click("Cut the clay")
-}
-
 fn homework_listed(tab: BrowserTab) -> List<Text> {
-  enter(tab, "Homework")
+  enter_room(tab, "Homework")
   tab.texts(css(".homework a"))
 }
 

@@ -1,5 +1,5 @@
 import test_tabs { css, open_tab }
-import ./play { invent, marks_drawn, open_still_tab, runs_listed }
+import ./play { invent, lift_last_wedge, marks_drawn, open_screen, runs_listed }
 import ./reader { expand, shapes_in, read_each, read_tablet }
 
 with test_tabs
@@ -48,11 +48,9 @@ test "inventing and flattening can be undone and redone" {
 }
 
 test "the list and the forecast draw each sign with the wedges that it has on the tablet" {
-  tab = open_still_tab("/")
+  tab = open_screen("/", is_still: true)
   invent(tab, "BRING ING OUND")
-  tab.click("Reshape ING")
-  tab.click("Lift the last wedge")
-  tab.click("Keep this shape")
+  lift_last_wedge(tab, "ING")
   tab.type("Invent a sign for", "RING")
   promised = shapes_in(tab, ".entry")
   tab.click("Invent")

@@ -1,5 +1,5 @@
-import test_tabs { BrowserTab, css, open_blank_tab, open_tab }
-import ./play { runs_listed }
+import test_tabs { BrowserTab, css, open_tab }
+import ./play { open_screen, runs_listed }
 
 with test_tabs
 
@@ -62,8 +62,7 @@ test "a drag starts afresh, even in a word where a letter was clicked" {
 }
 
 test "a drag on the tablet takes in whole signs, and stays in its word" {
-  tab = open_tab("/")
-  tab.set_reduced_motion(true)
+  tab = open_screen("/", is_still: true)
   play.invent(tab, "IGHT")
 
   // After the definition's five marks come N·IGHT, L·IGHT and B·R·IGHT.
@@ -73,15 +72,8 @@ test "a drag on the tablet takes in whole signs, and stays in its word" {
   expect draft_of(tab) == "L"
 }
 
-fn open_touch_tab() -> BrowserTab {
-  tab = open_blank_tab()
-  tab.add_touch_screen()
-  tab.visit("/")
-  tab
-}
-
 test "a touch that's interrupted leaves the letters as they were" {
-  tab = open_touch_tab()
+  tab = open_screen("/", is_touch: true)
   tab.type("Invent a sign for", "ING")
   tab.finger_down(word("NIGHT"), offset(tab, "NIGHT", 1), 10.0)
   tab.finger_move(word("NIGHT"), offset(tab, "NIGHT", 4), 10.0)
@@ -96,7 +88,7 @@ fn tap_letter(tab: BrowserTab, text: Str, index: Int) {
 }
 
 test "scrolling between the two taps doesn't forget the first" {
-  tab = open_touch_tab()
+  tab = open_screen("/", is_touch: true)
   tap_letter(tab, "NIGHT", 1)
   tab.finger_down(word("MIGHT"), offset(tab, "MIGHT", 1), 10.0)
   tab.cancel_touch()
@@ -106,7 +98,7 @@ test "scrolling between the two taps doesn't forget the first" {
 
 test "a scroll or a pinch changes nothing, whatever had been picked" {
   set_time_limit(120s)
-  tab = open_touch_tab()
+  tab = open_screen("/", is_touch: true)
   taps = each(0, 1, 2)
   tab.type("Invent a sign for", "OUND")
   for index in 0..taps { tap_letter(tab, "SPRING", 2 + index) }

@@ -1,6 +1,6 @@
 import test_tabs { css, open_tab }
 import ./lessons { curriculum }
-import ./play { invent, open_still_tab }
+import ./play { invent, lift_last_wedge, open_screen }
 import ./reader { read_tablet }
 
 with test_tabs
@@ -51,7 +51,7 @@ test "the tablet is fired when it's handed in, and is soft again once it's chang
 
 test "each lesson reads back from the drawn tablet, in plain letters and in the teacher's signs" {
   set_time_limit(120s)
-  tab = open_still_tab("/")
+  tab = open_screen("/", is_still: true)
   for lesson in curriculum {
     tab.visit("/?lesson={lesson.id}")
     plain = read_tablet(tab)
@@ -66,7 +66,7 @@ test "each lesson reads back from the drawn tablet, in plain letters and in the 
 
 test "twelve signs are told apart by their wedges, on the clay and off it, and on a phone" {
   set_time_limit(120s)
-  tab = open_still_tab("/?lesson=4")
+  tab = open_screen("/?lesson=4", is_still: true)
   runs = lessons.listed("TH OU RO GR ND ZZ OUT ANT OUGH ROUT ROUGH THROUGHOUT")
   invent(tab, runs.reversed().join(" "))
   for width in [1280, 360] {
@@ -81,11 +81,9 @@ test "twelve signs are told apart by their wedges, on the clay and off it, and o
 
 test "the tablet still reads back as signs are flattened, reshaped and brought back" {
   set_time_limit(120s)
-  tab = open_still_tab("/")
+  tab = open_screen("/", is_still: true)
   invent(tab, "RING IN IGHT ING")
-  tab.click("Reshape IGHT")
-  tab.click("Lift the last wedge")
-  tab.click("Keep this shape")
+  lift_last_wedge(tab, "IGHT")
   tab.click("Flatten IN")
   invent(tab, "OUND")
   clay = read_tablet(tab)
@@ -103,8 +101,7 @@ test "the tablet still reads back as signs are flattened, reshaped and brought b
 }
 
 test "a double stroke ends the definitions, is free, and shows as two on the narrowest phone" {
-  tab = open_still_tab("/")
-  tab.resize(320, 740)
+  tab = open_screen("/", 320, 740, is_still: true)
   doubled = ".cell:has(.double)"
   expect tab.count(css(doubled)) == 0 and read_tablet(tab).marks == 106
   invent(tab, "IGHT")

@@ -1,7 +1,7 @@
 // Whatever is done in one tab is done to the latest work, wherever that was saved.
 import json
 import test_tabs { BrowserTab, css, open_tab }
-import ./play { invent, runs_listed }
+import ./play { invent, lift_last_wedge, runs_listed }
 import ./satchel { Satchel }
 
 with test_tabs
@@ -13,9 +13,7 @@ fn act_in(tab: BrowserTab, act: Act) {
     :invent => invent(tab, "SP")
     :flatten => tab.click("Flatten ING")
     :flatten_all => tab.click("Flatten all")
-    :reshape => for label in ["Reshape ING", "Lift the last wedge", "Keep this shape"] {
-      tab.click(label)
-    }
+    :reshape => lift_last_wedge(tab, "ING")
     :undo => tab.press_in("Ask an older pupil", "ctrl+z")
     :redo => tab.press_in("Ask an older pupil", "ctrl+shift+z")
     :hand_in => tab.click("Hand it in")

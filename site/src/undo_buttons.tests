@@ -1,6 +1,6 @@
 // Undo and Redo stay under the finger that presses them.
 import test_tabs { BoundingBox, BrowserTab, css, wait }
-import ./play { invent, marks_drawn, open_screen, runs_listed }
+import ./play { invent, marks_drawn, open_screen, runs_listed, title }
 
 with test_tabs
 
@@ -31,7 +31,7 @@ fn scroll_past_top_of_tablet(tab: BrowserTab) {
 test "four presses on one spot take back four signs, and four more bring them back" {
   set_time_limit(120s)
   (width, height, is_touch) = each((390, 844, true), (320, 568, true), (700, 800, false))
-  tab = open_screen("/", width, height, is_touch)
+  tab = open_screen("/", width, height, is_touch: is_touch)
   invent(tab, "IGHT ING OUND RING")
   if each(true, false) { scroll_past_top_of_tablet(tab) } else { scroll_down(tab, -9999.0) }
   for (label, counts) in [("Undo", [68, 75, 87, 106]), ("Redo", [87, 75, 68, 67])] {
@@ -45,14 +45,14 @@ test "four presses on one spot take back four signs, and four more bring them ba
 
 test "two taps on Undo don't leave a lesson that has been handed in" {
   set_time_limit(120s)
-  tab = open_screen("/", 390, 844, true)
+  tab = open_screen("/", 390, 844, is_touch: true)
   invent(tab, "IGHT ING OUND RING")
   tab.click("Hand it in")
   tab.click("Back to the tablet")
   scroll_past_top_of_tablet(tab)
   spot = tab.bounding_box("Undo")
   for _ in 0..2 { press_spot(tab, spot, true) }
-  expect play.title(tab) == "Night and morning" and runs_listed(tab) == ["ING", "IGHT"]
+  expect title(tab) == "Night and morning" and runs_listed(tab) == ["ING", "IGHT"]
   expect marks_drawn(tab) == 75 and tab.count(css(".shelf .seal.masterly")) == 1
 }
 
@@ -82,7 +82,7 @@ fn scroll_to_share(tab: BrowserTab, share: F64, window_height: Int) {
 test "neither button moves when it's pressed, on any screen, however far that's scrolled" {
   set_time_limit(240s)
   (width, height, is_touch) = screens[each(0..screens.size)]
-  tab = open_screen("/", width, height, is_touch)
+  tab = open_screen("/", width, height, is_touch: is_touch)
   tab.set_frame_rate(5)
   invent(tab, "IGHT ING OUND ZZZZZZZZZZZZZZ YYYYYYYYYYYYYY XXXXXXXXXXXXXX")
   tab.click("Flatten all")
@@ -109,7 +109,7 @@ test "neither button moves when it's pressed, on any screen, however far that's 
 test "on a phone they're always in view, and cover neither the letters box nor Invent" {
   set_time_limit(120s)
   (width, height) = each((213, 379), (320, 568), (390, 844))
-  tab = open_screen("/", width, height, true)
+  tab = open_screen("/", width, height, is_touch: true)
   invent(tab, "IGHT UNDERSTANDING")
   tab.type("Invent a sign for", "OUND")
   for pixels in [-9999.0, 300.0, 9999.0] {
@@ -122,7 +122,7 @@ test "on a phone they're always in view, and cover neither the letters box nor I
 }
 
 test "a tap leaves the cursor in the letters box, so that a phone's keyboard stays up" {
-  tab = open_screen("/", 390, 844, true)
+  tab = open_screen("/", 390, 844, is_touch: true)
   invent(tab, "IGHT")
   tab.focus("Invent a sign for")
   spot = tab.bounding_box("Undo")
@@ -131,7 +131,7 @@ test "a tap leaves the cursor in the letters box, so that a phone's keyboard sta
 }
 
 test "the room that was held for Undo is given back at the next move" {
-  tab = open_screen("/", 1280, 400, false)
+  tab = open_screen("/", 1280, 400)
   invent(tab, "IGHT")
   height = tab.bounding_box(css(".desk")).height
   tab.click("Flatten all")

@@ -2,7 +2,7 @@
 import test_tabs { BrowserTab, css }
 import ./homework
 import ./lessons
-import ./play { invent, open_still_tab }
+import ./play { invent, open_screen, set_homework }
 
 with test_tabs
 
@@ -22,8 +22,7 @@ fn too_narrow(tab: BrowserTab) -> List<Text> {
 test "nothing is cut off or runs into its neighbor, on a small phone or a wide screen" {
   set_time_limit(120s)
   words = widest_words()
-  tab = open_still_tab("/?words={words.join(",")}")
-  tab.resize(each(320, 360, 768, 1280), 740)
+  tab = open_screen("/?words={words.join(",")}", each(320, 360, 768, 1280), 740, is_still: true)
   tab.click("Ask an older pupil")
   expect too_narrow(tab) == []
 
@@ -44,8 +43,6 @@ test "nothing is cut off or runs into its neighbor, on a small phone or a wide s
   expect tab.texts(css(".homework b")) == [words[..3].join(" ")] and too_narrow(tab) == []
   tab.press("escape")
 
-  tab.click("Set your own homework")
-  tab.type("Your words", "W".repeat(40))
-  tab.click("Cut the clay")
+  set_homework(tab, "W".repeat(40))
   expect too_narrow(tab) == []
 }
