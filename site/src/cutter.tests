@@ -100,20 +100,3 @@ test "going Back doesn't carry a drawing over to another lesson's sign for the s
   tab.back()
   expect tab.count(css("dialog")) == 0
 }
-
-// Reshaping refuses such a shape, but an earlier version of the page saved it.
-test "a saved sign that hides a wedge to look like another is kept, and can be drawn again" {
-  hidden = Wedge { head: Peg { x: 0, y: 0 }, tail: Peg { x: 3, y: 3 } }
-  signs = [
-    Sign { run: "ING", pigment: 0 },
-    Sign { run: "IGHT", pigment: 1, own_shape: shapes.stock[0] + [hidden] },
-  ]
-  tab = open_tab("/")
-  tab.store(:local, "satchel", `{"work":{"1":{"list":{"signs":` + json.encode(signs) + "}}}}")
-  expect marks_drawn(tab) == 75
-  tab.click("Reshape IGHT")
-  expect tab.is_visible("That shape belongs to another sign.")
-  for _ in 0..2 { tab.click("Lift the last wedge") }
-  tab.click("Keep this shape")
-  expect tab.count(css("[aria-label='Reshape IGHT'] .wedge")) == 3
-}

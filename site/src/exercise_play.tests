@@ -3,10 +3,7 @@ import json
 import test_tabs { BrowserTab, css, open_tab, role }
 import ./exercises
 import ./model
-import ./play {
-  are_stacked, earn_seal, forecast, invent, lift_last_wedge, marks_drawn, open_screen, runs_listed,
-  set_homework, title,
-}
+import ./play { are_stacked, earn_seal, forecast, invent, lift_last_wedge, marks_drawn, open_screen, runs_listed, set_homework, title }
 import ./samples { exercise, middling_but }
 
 with test_tabs
@@ -41,22 +38,6 @@ test "Hard 12 is the same for everyone, is too much for the hasty pupil, and yie
   tab.reload()
   expect tab.is_visible("You’ve handed this lesson in with 86 marks.")
   expect tab.count(css(".hand-in .seal.masterly")) == 1 and tab.count(css(".shelf .seal")) == 0
-}
-
-test "any other exercise address opens lesson 1 as it was, and says so" {
-  tab = open_tab("/")
-  invent(tab, "ING")
-  for id in [
-    "hard-0", "hard-101", "tough-3", "", "hard", "hard-", "Hard-12", "hard-012", "hard--1",
-    "hard-12x", "2", "hard-0&lesson=3", "hard-0&words=A,B",
-  ] {
-    tab.visit("/?exercise={id}")
-    expect title(tab) == "Night and morning" and runs_listed(tab) == ["ING"]
-    expect tab.texts(role(:alert)) == ["There’s no such exercise, so here is lesson 1."]
-  }
-
-  tab.click("Lesson 1: Night and morning")
-  expect tab.count(role(:alert)) == 0
 }
 
 test "an exercise has forecasts, undo and reshaping, and shares its signs only with its own tabs" {

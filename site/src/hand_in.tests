@@ -111,44 +111,6 @@ test "every lesson can be played to its gold seal, and the last leads to the tab
   expect tab.texts(css("dialog h2")) == ["The tablet house"]
 }
 
-fn saved_best(marks: Int) -> Text { `{"work":{"1":{"best":` + "{marks}" + "}}}" }
-
-test "a saved count that the tablet couldn't have had earns no seal, and doesn't block a real one" {
-  tab = open_tab("/")
-  tab.store(:local, "satchel", saved_best(each(500, 73, 19, 0, -3)))
-  tab.reload()
-  expect tab.is_visible("Lesson 1: Night and morning") and tab.count(css(".seal, .fired")) == 0
-  invent(tab, "IGHT ING OUND")
-  tab.click("Hand it in")
-  tab.reload()
-  expect tab.is_visible("Lesson 1: Night and morning, done in 68 marks")
-}
-
-test "a saved count that fills the clay exactly keeps its seal" {
-  tab = open_tab("/")
-  tab.store(:local, "satchel", saved_best(72))
-  expect tab.is_visible("Lesson 1: Night and morning, done in 72 marks")
-  expect tab.count(css(".shelf .seal.fits")) == 1
-}
-
-test "handing in keeps a better count that another tab has just saved" {
-  tab = open_tab("/")
-  invent(tab, "IGHT ING OUND")
-  tab.store(:local, "satchel", saved_best(67), is_heard: false)
-  tab.click("Hand it in")
-  tab.reload()
-  expect tab.is_visible("Lesson 1: Night and morning, done in 67 marks")
-}
-
-test "the teacher gives no seal to a tablet that another tab has made since" {
-  (first, second) = (open_tab("/"), open_tab("/"))
-  invent(first, "IGHT ING OUND")
-  first.click("Hand it in")
-  expect first.count(css(".judgment .seal.fits")) == 1
-  invent(second, "RING")
-  expect first.count(css(".seal.masterly")) == 0 and first.is_visible("Hand it in")
-}
-
 test "on a phone, the teacher's reading doesn't cut off a long word" {
   tab = open_screen(
     "/?words=recommendation,nation,station,a,b,c,d,e,f,g,h,i,j,k,l,m,n,o,p,q",

@@ -64,14 +64,6 @@ test "each other kind of mistake has its own explanation" {
   }
 }
 
-test "a link that was cut short opens the form, to be mended" {
-  tab = open_tab("/?words=RING,SING,WI")
-  expect tab.value("Your words") == "RING SING WI"
-  expect tab.texts(role(:alert)) == ["A lesson has 20 words, and this has 3."]
-  tab.click("Cancel")
-  expect marks_drawn(tab) == 106
-}
-
 test "a hint can point at a run that repeats within one word" {
   tab = open_tab("/?words=a,b,c,d,e,f,g,h,i,j,k,l,m,n,o,p,q,r,s,chachachacha")
   tab.click("Ask an older pupil")

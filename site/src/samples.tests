@@ -1,6 +1,8 @@
 // The words, signs, shapes and saved work that several test files share. What they do to the page
 // is in play.tests.
+import json
 import ./advice
+import ./drawings { Drawings }
 import ./exercises { catalog }
 import ./lessons { Lesson }
 import ./satchel { Satchel }
@@ -53,3 +55,13 @@ pub fn middling_but(left: [Int]) -> Satchel {
 
   work
 }
+
+// The text that the page saves for these drawings.
+pub fn saved_drawings(kept: [(Str, Shape)]) -> Text {
+  var drawings = Drawings()
+  for (run, shape) in kept { drawings.remember(run, shape) }
+  json.encode(drawings)
+}
+
+// A save in which lesson 1 has been handed in with this count.
+pub fn saved_best(marks: Int) -> Text { `{"work":{"1":{"best":` + "{marks}" + "}}}" }

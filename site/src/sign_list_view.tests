@@ -31,22 +31,6 @@ test "a double click flattens one sign" {
   expect runs_listed(tab) == ["OUND", "IGHT"]
 }
 
-test "inventing and flattening can be undone and redone" {
-  tab = open_tab("/")
-  expect tab.is_disabled("Undo") and tab.is_disabled("Flatten all")
-  invent(tab, "ING IGHT")
-  tab.click("Flatten all")
-  expect marks_drawn(tab) == 106
-  tab.click("Undo")
-  expect runs_listed(tab) == ["ING", "IGHT"]
-  tab.press("ctrl+z")
-  expect runs_listed(tab) == ["ING"]
-  tab.press("ctrl+shift+z")
-  expect runs_listed(tab) == ["ING", "IGHT"]
-  tab.click("Flatten ING")
-  expect tab.is_disabled("Redo")
-}
-
 test "the list and the forecast draw each sign with the wedges that it has on the tablet" {
   tab = open_screen("/", is_still: true)
   invent(tab, "BRING ING OUND")

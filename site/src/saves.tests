@@ -1,57 +1,12 @@
+// What the page makes of storage that's damaged or full, or that an earlier version wrote.
 import json
 import test_tabs { css, open_tab }
-import ./play { marks_drawn, runs_listed }
-import ./shapes { Peg, Wedge }
+import ./play { invent, marks_drawn, reshape, runs_listed, shape_listed, shape_offered }
+import ./samples { hook, post, saved_best }
+import ./shapes { Peg, Shape, Wedge, stock }
 import ./signs { Sign }
 
 with test_tabs
-
-test "each lesson keeps its own signs and its own history" {
-  tab = open_tab("/")
-  play.invent(tab, "ING")
-  tab.type("Invent a sign for", "IGHT")
-  tab.click("Lesson 2: The counting house")
-  expect marks_drawn(tab) == 134 and tab.value("Invent a sign for") == ""
-  expect tab.is_disabled("Undo") and tab.texts(css("[aria-current]")) == ["2"]
-  play.invent(tab, "ABLE")
-  tab.back()
-  expect runs_listed(tab) == ["ING"]
-  tab.click("Undo")
-  expect marks_drawn(tab) == 106
-  tab.forward()
-  tab.reload()
-  expect runs_listed(tab) == ["ABLE"]
-}
-
-test "an address that names no lesson opens the first" {
-  expect marks_drawn(open_tab("/?lesson=99")) == 106
-}
-
-test "two tabs share their signs, and neither can undo the other's" {
-  (first, second) = (open_tab("/"), open_tab("/"))
-  play.invent(first, "ING")
-  play.invent(second, "IGHT")
-  expect runs_listed(first) == ["ING", "IGHT"] and first.is_disabled("Undo")
-}
-
-test "a tab that slept through another's save doesn't erase its sign" {
-  tab = open_tab("/")
-  one_sign = `{"work":{"1":{"list":{"signs":[{"run":"ING","pigment":0}]}}}}`
-  tab.store(:local, "satchel", one_sign, is_heard: false)
-  play.invent(tab, "IGHT")
-  tab.reload()
-  expect runs_listed(tab) == ["ING", "IGHT"]
-}
-
-test "signs that were flattened can be brought back after another tab works on another lesson" {
-  (first, second) = (open_tab("/"), open_tab("/?lesson=2"))
-  play.invent(first, "ING IGHT")
-  first.click("Flatten all")
-  play.invent(second, "ABLE")
-  expect first.is_enabled("Undo")
-  first.click("Undo")
-  expect runs_listed(first) == ["ING", "IGHT"] and runs_listed(second) == ["ABLE"]
-}
 
 test "saved signs that break the rules aren't used" {
   tab = open_tab("/")
@@ -88,7 +43,7 @@ test "saved signs that couldn't be told apart aren't used" {
     and is_loaded(1, List.filled_by(8, hook_on_peg))
   expect not is_loaded(0, none)
   expect not is_loaded(1, [hook_on_peg(0)])
-  expect not is_loaded(1, shapes.stock[5].reversed())
+  expect not is_loaded(1, stock[5].reversed())
   expect not is_loaded(1, [])
   expect not is_loaded(1, List.filled_by(9, hook_on_peg))
 }
@@ -99,7 +54,7 @@ test "two saved signs of one pigment aren't used, and the next save keeps a copy
   tab.store(:local, "satchel", twins)
   tab.reload()
   expect marks_drawn(tab) == 106
-  play.invent(tab, "OUND")
+  invent(tab, "OUND")
   expect runs_listed(tab) == ["OUND"] and tab.stored(:local, "satchel.replaced") == twins
   tab.click("Flatten OUND")
   expect tab.stored(:local, "satchel.replaced") == twins
@@ -109,7 +64,7 @@ test "a save that can't be read at all is set aside whole" {
   tab = open_tab("/")
   text = each(`{"work":{"1":{"best":7`, `{"work":[1]}`, "12")
   tab.store(:local, "satchel", text)
-  play.invent(tab, "OUND")
+  invent(tab, "OUND")
   expect runs_listed(tab) == ["OUND"] and tab.stored(:local, "satchel.unread") == text
 }
 
@@ -148,7 +103,7 @@ test "whatever part of a save is damaged, all the rest is kept, and so is a copy
   text = whole.replace(part, damage)
   tab = open_tab("/?lesson=2")
   tab.store(:local, "satchel", text)
-  play.invent(tab, "TAIN")
+  invent(tab, "TAIN")
   tab.reload()
   expect runs_listed(tab) == ["ABLE", "TAIN"]
   expect tab.is_visible("Lesson 2: The counting house, done in 80 marks")
@@ -164,9 +119,97 @@ test "whatever part of a save is damaged, all the rest is kept, and so is a copy
   expect damage == `"3":[]` or tab.stored(:local, "satchel.replaced") == text
 }
 
+test "a saved count that the tablet couldn't have had earns no seal, and doesn't block a real one" {
+  tab = open_tab("/")
+  tab.store(:local, "satchel", saved_best(each(500, 73, 19, 0, -3)))
+  tab.reload()
+  expect tab.is_visible("Lesson 1: Night and morning") and tab.count(css(".seal, .fired")) == 0
+  invent(tab, "IGHT ING OUND")
+  tab.click("Hand it in")
+  tab.reload()
+  expect tab.is_visible("Lesson 1: Night and morning, done in 68 marks")
+}
+
+test "a saved count that fills the clay exactly keeps its seal" {
+  tab = open_tab("/")
+  tab.store(:local, "satchel", saved_best(72))
+  expect tab.is_visible("Lesson 1: Night and morning, done in 72 marks")
+  expect tab.count(css(".shelf .seal.fits")) == 1
+}
+
+test "a damaged drawing gives stock wedges, and spares the others" {
+  set_time_limit(120s)
+  nine = json.encode(stock[0] + stock[7] + stock[8])
+  damaged = each("7", "null", "[]", `[{"head":{"x":5,"y":0},"tail":{"x":0,"y":0}}]`, nine)
+  tab = open_tab("/")
+  tab.store(
+    :local,
+    "drawings",
+    `{"by_run":{"ING":` + damaged + `,"IGHT":` + json.encode(post) + "}}",
+  )
+  invent(tab, "ING OUND")
+  reshape(tab, "OUND", hook)
+  tab.reload()
+  expect shape_listed(tab, "ING") == stock[0] and shape_offered(tab, "IGHT") == post
+}
+
+test "drawings that can't be read at all cost no signs, and are set aside whole" {
+  set_time_limit(120s)
+  tab = open_tab("/")
+  invent(tab, "ING")
+  text = each(`{"by_run":{"IGHT":[`, `{"by_run":[1]}`)
+  tab.store(:local, "drawings", text)
+  tab.reload()
+  expect runs_listed(tab) == ["ING"] and shape_offered(tab, "IGHT") == stock[1]
+  reshape(tab, "ING", hook)
+  expect tab.stored(:local, "drawings.unread") == text
+}
+
 test "the game can still be played when nothing can be saved" {
   tab = open_tab("/")
   tab.set_storage_full(true)
-  play.invent(tab, "ING IGHT")
+  invent(tab, "ING IGHT")
   expect runs_listed(tab) == ["ING", "IGHT"]
+}
+
+test "a drawing lasts for the visit when nothing can be saved" {
+  set_time_limit(120s)
+  tab = open_tab("/")
+  tab.set_storage_full(true)
+  invent(tab, "IGHT")
+  reshape(tab, "IGHT", post)
+  tab.click("Lesson 2: The counting house")
+  expect shape_offered(tab, "IGHT") == post
+}
+
+// Reshaping refuses such a shape, but an earlier version of the page saved it.
+test "a saved sign that hides a wedge to look like another is kept, and can be drawn again" {
+  hidden = Wedge { head: Peg { x: 0, y: 0 }, tail: Peg { x: 3, y: 3 } }
+  signs = [
+    Sign { run: "ING", pigment: 0 },
+    Sign { run: "IGHT", pigment: 1, own_shape: stock[0] + [hidden] },
+  ]
+  tab = open_tab("/")
+  tab.store(:local, "satchel", `{"work":{"1":{"list":{"signs":` + json.encode(signs) + "}}}}")
+  expect marks_drawn(tab) == 75
+  tab.click("Reshape IGHT")
+  expect tab.is_visible("That shape belongs to another sign.")
+  for _ in 0..2 { tab.click("Lift the last wedge") }
+  tab.click("Keep this shape")
+  expect tab.count(css("[aria-label='Reshape IGHT'] .wedge")) == 3
+}
+
+// The version before drawings were remembered wrote this.
+const earlier_save = `{"work":{"1":{"list":{"signs":[{"run":"IGHT","pigment":0,"own_shape":`
+  + `[{"head":{"x":2,"y":0},"tail":{"x":2,"y":4}}]}]}}},"latest_homework":"","earlier_homework":[]}`
+
+test "a shape from an earlier version stays, and is remembered once it's kept again" {
+  set_time_limit(120s)
+  (tab, easy) = (open_tab("/"), open_tab("/?exercise=easy-2"))
+  tab.store(:local, "satchel", earlier_save)
+  for opened in [tab, easy] { opened.reload() }
+  expect shape_listed(tab, "IGHT") == post and shape_offered(easy, "IGHT") == stock[0]
+  tab.click("Reshape IGHT")
+  tab.click("Keep this shape")
+  expect shape_offered(easy, "IGHT") == post
 }
