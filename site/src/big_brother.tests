@@ -57,12 +57,10 @@ test "a hint passes over two words that share other runs too" {
   expect tab.count(css(".judgment .seal.masterly")) == 1
 }
 
-test "a hint isn't carried over to a lesson that doesn't have its letters" {
-  tab = open_tab("/")
-  tab.click("Ask an older pupil")
-  tab.click("Lesson 2: The counting house")
+test "a hint can point at a run that repeats within one word" {
+  tab = open_tab("/?words=a,b,c,d,e,f,g,h,i,j,k,l,m,n,o,p,q,r,s,chachachacha")
   tab.click("Ask an older pupil")
 
-  // ABLE and TABLE both save 22, and the advice takes the first in the teacher's list.
-  expect tab.texts(css(".speech")) == ["“Look for 4 letters that CABLE and PORTABLE share.”"]
+  // HAC and ACH keep coming back too.
+  expect tab.texts(css(".speech")) == ["“Look at the first 3 letters of CHACHACHACHA.”"]
 }

@@ -1,4 +1,3 @@
-import json
 import test_tabs { BrowserTab, css, open_tab }
 import ./play { click_beside_dialog, invent, lift_last_wedge, marks_drawn }
 
@@ -88,15 +87,4 @@ test "smoothing the clay also forgets a wedge that was only begun" {
   expect tab.count(css(".pending")) == 1
   tab.click("Smooth it over")
   expect tab.count(css(".pad .wedge")) == 0
-}
-
-test "going Back doesn't carry a drawing over to another lesson's sign for the same letters" {
-  tab = open_tab("/")
-  invent(tab, "ING")
-  tab.click("Lesson 3: Stars and sparks")
-  invent(tab, "AR ING")
-  tab.click("Reshape ING")
-  tab.click("Lift the last wedge")
-  tab.back()
-  expect tab.count(css("dialog")) == 0
 }

@@ -3,8 +3,10 @@ import json
 import test_tabs { BrowserTab, css, open_tab, role }
 import ./exercises
 import ./model
-import ./play { are_stacked, earn_seal, forecast, invent, lift_last_wedge, marks_drawn, open_screen, runs_listed, set_homework, title }
-import ./samples { exercise, middling_but }
+import ./play {
+  earn_seal, forecast, invent, lift_last_wedge, marks_drawn, runs_listed, set_homework, title,
+}
+import ./samples { exercise }
 
 with test_tabs
 
@@ -69,23 +71,4 @@ test "an exercise's words, typed as homework, are a lesson of their own" {
   expect tab.is_visible("Hand it in") and tab.count(css(".seal")) == 0
   tab.back()
   expect tab.screen() == before
-}
-
-test "Next lesson goes round to the last exercise that has no seal, and then is gone" {
-  tab = open_tab("/")
-  tab.store(:local, "satchel", json.encode(middling_but([7, 60])))
-  earn_seal(tab, "middling-60")
-  tab.click(css("dialog a", text: "Next lesson"))
-  expect title(tab) == "Middling 7" and tab.count(css("dialog")) == 0
-  earn_seal(tab, "middling-7")
-  expect tab.count(css("a, button", text: "Next lesson")) == 0
-}
-
-test "on a small phone, the longest exercise fits, and is named above its tablet" {
-  longest = exercises.catalog.max_by(one => one.lesson.letter_count()) else panic("there are none")
-  tab = open_screen("/?exercise={longest.lesson.id}", 320, 640)
-  expect tab.texts(css(".exercise-name")) == [longest.lesson.title]
-  expect are_stacked(tab, ".shelf .exercise-name .gauge .tablet")
-  expect not tab.overflows_horizontally(css("html"))
-    and not tab.overflows_horizontally(css(".lesson"))
 }

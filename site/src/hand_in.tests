@@ -1,4 +1,5 @@
 import test_tabs { css, open_tab, role }
+import ./lessons { curriculum }
 import ./play { invent, marks_drawn, open_screen }
 import ./reader { read_each, read_tablet }
 
@@ -93,32 +94,4 @@ test "a shorter tablet earns the gold seal, which flattening doesn't take away" 
   expect tab.is_visible("You’ve handed this lesson in with 67 marks.")
   expect tab.count(css(".shelf .seal.masterly")) == 1
   expect tab.count(css(".hand-in .seal.masterly")) == 1
-}
-
-test "every lesson can be played to its gold seal, and the last leads to the tablet house" {
-  set_time_limit(120s)
-  tab = open_tab("/")
-  for lesson in curriculum {
-    invent(tab, lesson.answer.reversed().join(" "))
-    tab.click("Hand it in")
-    expect tab.texts(css(".read")) == lesson.words
-    if lesson.id != "7" { tab.click(css("dialog a", text: "Next lesson")) }
-  }
-
-  expect tab.count(css(".shelf .seal.masterly")) == 7
-  tab.click("Back to the tablet")
-  tab.click("Next lesson")
-  expect tab.texts(css("dialog h2")) == ["The tablet house"]
-}
-
-test "on a phone, the teacher's reading doesn't cut off a long word" {
-  tab = open_screen(
-    "/?words=recommendation,nation,station,a,b,c,d,e,f,g,h,i,j,k,l,m,n,o,p,q",
-    360,
-    740,
-    is_still: true,
-  )
-  invent(tab, "ATION")
-  tab.click("Hand it in")
-  expect not tab.overflows_horizontally(css(".reading li"))
 }

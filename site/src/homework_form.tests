@@ -64,14 +64,6 @@ test "each other kind of mistake has its own explanation" {
   }
 }
 
-test "a hint can point at a run that repeats within one word" {
-  tab = open_tab("/?words=a,b,c,d,e,f,g,h,i,j,k,l,m,n,o,p,q,r,s,chachachacha")
-  tab.click("Ask an older pupil")
-
-  // HAC and ACH keep coming back too.
-  expect tab.texts(css(".speech")) == ["“Look at the first 3 letters of CHACHACHACHA.”"]
-}
-
 test "words that are pasted with any kind of space between them are the same homework" {
   set_time_limit(120s)
   tab = open_tab("/")

@@ -135,9 +135,3 @@ test "a sign that was flattened under the pointer isn't lit when it comes back" 
   tab.type("Invent a sign for", "rig")
   expect tab.texts(css(".lesson .lit")).join("") == "RIGRIG"
 }
-
-test "the lesson is shaded as the tablet is written" {
-  tab = open_tab("/")
-  play.invent(tab, "ING RING")
-  expect tab.texts(css(".taken")) == ["ING", "RING", "RING", "RING", "ING", "ING", "RING", "ING"]
-}

@@ -1,0 +1,33 @@
+import json
+import test_tabs { css, open_tab }
+import ./lessons { curriculum }
+import ./play { earn_seal, invent, title }
+import ./samples { middling_but }
+
+with test_tabs
+
+test "every lesson can be played to its gold seal, and the last leads to the tablet house" {
+  set_time_limit(120s)
+  tab = open_tab("/")
+  for lesson in curriculum {
+    invent(tab, lesson.answer.reversed().join(" "))
+    tab.click("Hand it in")
+    expect tab.texts(css(".read")) == lesson.words
+    if lesson.id != "7" { tab.click(css("dialog a", text: "Next lesson")) }
+  }
+
+  expect tab.count(css(".shelf .seal.masterly")) == 7
+  tab.click("Back to the tablet")
+  tab.click("Next lesson")
+  expect tab.texts(css("dialog h2")) == ["The tablet house"]
+}
+
+test "Next lesson goes round to the last exercise that has no seal, and then is gone" {
+  tab = open_tab("/")
+  tab.store(:local, "satchel", json.encode(middling_but([7, 60])))
+  earn_seal(tab, "middling-60")
+  tab.click(css("dialog a", text: "Next lesson"))
+  expect title(tab) == "Middling 7" and tab.count(css("dialog")) == 0
+  earn_seal(tab, "middling-7")
+  expect tab.count(css("a, button", text: "Next lesson")) == 0
+}
