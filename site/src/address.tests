@@ -1,6 +1,7 @@
 // What each address opens.
-import test_tabs { open_tab, role }
-import ./play { invent, marks_drawn, runs_listed, title }
+import test_tabs { css, open_tab, role }
+import ./play { enter_room, invent, marks_drawn, runs_listed, set_homework, title }
+import ./samples { ears }
 
 with test_tabs
 
@@ -30,4 +31,46 @@ test "a link that was cut short opens the form, to be mended" {
   expect tab.texts(role(:alert)) == ["A lesson has 20 words, and this has 3."]
   tab.click("Cancel")
   expect marks_drawn(tab) == 106
+}
+
+test "an exercise comes before any lesson or words in the address" {
+  tab = open_tab("/?exercise=hard-12&lesson=3&words=cat,bat")
+  expect title(tab) == "Hard 12" and tab.count(css("dialog, [role=alert]")) == 0
+  expect tab.texts(css(".count")) == ["122 marks, and room for 88. 34 too many"]
+
+  // The form still starts with the address's words, though it doesn't judge them.
+  tab.click("Set your own homework")
+  expect tab.value("Your words") == "cat bat" and tab.count(role(:alert)) == 0
+}
+
+test "broken homework opens the form, over the address's lesson or else the first" {
+  (address, lesson, words, count) = each(
+    ("/?lesson=3&words=cat,bat", "Stars and sparks", "cat bat", 2),
+    ("/?words=", "Night and morning", "", 0),
+  )
+  tab = open_tab(address)
+  expect title(tab) == lesson and tab.value("Your words") == words
+  expect tab.texts(role(:alert)) == ["A lesson has 20 words, and this has {count}."]
+}
+
+test "good homework comes before the address's lesson" {
+  words = ears.join(",").lower_ascii()
+  tab = open_tab("/?lesson=3&words={words}")
+  expect tab.texts(css(".count")) == ["92 marks, and room for 58. 34 too many"]
+  expect tab.name_of(css(".shelf [aria-current]")) == "Set your own homework"
+  expect tab.count(css("[aria-current]")) == 1 and tab.count(css("dialog")) == 0
+  tab.click("Set your own homework")
+  expect tab.value("Your words") == words.replace(",", " ")
+}
+
+test "the shelf, the form and the house spell each address in the same way" {
+  tab = open_tab("/")
+  set_homework(tab, ears.join(" "))
+  homework = "/?words={ears.join("%2C")}"
+  expect tab.address() == homework
+  tab.click("Lesson 3: Stars and sparks")
+  expect tab.address() == "/?lesson=3"
+  enter_room(tab, "Homework")
+  tab.click(css(".homework a"))
+  expect tab.address() == homework
 }

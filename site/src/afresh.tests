@@ -49,6 +49,17 @@ test "nothing is left over from another lesson or from other signs" {
   expect leftovers(tab) == 0
 }
 
+test "choosing the lesson that's already open leaves the letters and the hint" {
+  tab = open_tab("/")
+  invent(tab, "ING")
+  tab.type("Invent a sign for", "RING")
+  tab.click("Ask an older pupil")
+  hint = tab.texts(css(".speech"))
+  tab.click("Lesson 1: Night and morning")
+  expect tab.address() == "/?lesson=1" and tab.value("Invent a sign for") == "RING"
+  expect hint.size == 1 and tab.texts(css(".speech")) == hint
+}
+
 test "a hint isn't carried over to a lesson that doesn't have its letters" {
   tab = open_tab("/")
   tab.click("Ask an older pupil")

@@ -1,5 +1,5 @@
 import test_tabs { css, open_tab }
-import ./play { invent, marks_drawn, runs_listed }
+import ./play { invent, lift_last_wedge, marks_drawn, runs_listed, shape_listed }
 
 with test_tabs
 
@@ -63,4 +63,24 @@ test "a hint can point at a run that repeats within one word" {
 
   // HAC and ACH keep coming back too.
   expect tab.texts(css(".speech")) == ["“Look at the first 3 letters of CHACHACHACHA.”"]
+}
+
+test "with a full list, the hint is to flatten a poor sign, and goes when that's done" {
+  tab = open_tab("/")
+  invent(tab, "AA BB CC DD EE FF GG HH II JJ KK IGHT")
+  tab.click("Ask an older pupil")
+  expect marks_drawn(tab) == 120 and not tab.is_visible("Show me")
+  expect tab.texts(css(".speech")) == ["“AA isn’t earning its place. Flatten it.”"]
+  tab.click("Flatten AA")
+  expect marks_drawn(tab) == 117 and tab.count(css(".speech")) == 0
+}
+
+test "a hint stays when a sign is only reshaped" {
+  tab = open_tab("/")
+  invent(tab, "IGHT")
+  tab.click("Ask an older pupil")
+  hint = "“Look for 3 letters that SING and RING share.”"
+  expect tab.texts(css(".speech")) == [hint]
+  lift_last_wedge(tab, "IGHT")
+  expect shape_listed(tab, "IGHT").size == 3 and tab.texts(css(".speech")) == [hint]
 }

@@ -95,3 +95,16 @@ test "a shorter tablet earns the gold seal, which flattening doesn't take away" 
   expect tab.count(css(".shelf .seal.masterly")) == 1
   expect tab.count(css(".hand-in .seal.masterly")) == 1
 }
+
+test "a tablet that's longer than the one handed in is soft, and can't be handed in" {
+  tab = open_tab("/")
+  invent(tab, "ING IGHT OUND")
+  tab.click("Hand it in")
+  tab.click("Back to the tablet")
+  invent(tab, "ZZ")
+  expect marks_drawn(tab) == 71 and tab.count(css(".tablet.fired")) == 0
+  expect tab.texts(css(".hand-in :is(p, a, button)"))
+    == ["You’ve handed this lesson in with 68 marks.", "Next lesson"]
+  tab.click("Flatten ZZ")
+  expect marks_drawn(tab) == 68 and tab.count(css(".tablet.fired")) == 1
+}

@@ -64,6 +64,23 @@ test "each other kind of mistake has its own explanation" {
   }
 }
 
+test "the first mistake is the one that's named, until the words are changed" {
+  tab = open_tab("/")
+  for (words, explanation) in [
+    ("ring 4x characteristics ring", "“4x” has something in it besides the letters A to Z."),
+    ("ring RING 4x", "RING is there twice."),
+    (
+      "ABABABABABABABABABABABABABABABABABABABAB",
+      "ABABABABABABABABABABABABABABAB has more than 14 letters.",
+    ),
+  ] {
+    set_homework(tab, words)
+    expect tab.texts(role(:alert)) == [explanation]
+    tab.type("Your words", "ring sing")
+    expect tab.count(role(:alert)) == 0 and tab.is_visible("2 of 20 words")
+  }
+}
+
 test "words that are pasted with any kind of space between them are the same homework" {
   set_time_limit(120s)
   tab = open_tab("/")

@@ -98,6 +98,16 @@ test "it works by keyboard, and the arrows follow the rows as they're drawn" {
   expect title(tab) == "Hard 3" and tab.is_focused("The tablet house")
 }
 
+test "Down moves a row of ten on a wide screen, but not while Alt is held" {
+  tab = open_screen("/?exercise=easy-12", 1280, 720)
+  tab.click("The tablet house")
+  tab.focus("Easy 12, untouched")
+  tab.press("alt+down")
+  expect tab.is_focused("Easy 12, untouched")
+  tab.press("down")
+  expect tab.is_focused("Easy 22, untouched")
+}
+
 fn is_on_screen(tab: BrowserTab, selector: Str) -> Bool {
   box = tab.bounding_box(css(selector))
   0.0 <= box.x and box.x + box.width <= 320.0 and 0.0 <= box.y and box.y + box.height <= 640.0

@@ -1,7 +1,7 @@
 import json
 import test_tabs { css, open_tab }
 import ./lessons { curriculum }
-import ./play { earn_seal, invent, title }
+import ./play { earn_seal, invent, marks_drawn, title }
 import ./samples { middling_but }
 
 with test_tabs
@@ -30,4 +30,23 @@ test "Next lesson goes round to the last exercise that has no seal, and then is 
   expect title(tab) == "Middling 7" and tab.count(css("dialog")) == 0
   earn_seal(tab, "middling-7")
   expect tab.count(css("a, button", text: "Next lesson")) == 0
+}
+
+test "a lesson that stands in for a wrong address leads on as it usually does" {
+  (address, place) = each(("/?exercise=hard-0", 0), ("/?lesson=3&words=cat,bat", 2))
+  tab = open_tab(address)
+  tab.press("escape")
+  invent(tab, curriculum[place].answer.join(" "))
+  tab.click("Hand it in")
+  tab.click(css("dialog a", text: "Next lesson"))
+  expect tab.address() == "/?lesson={place + 2}"
+}
+
+test "the house that lesson 7 leads to stays open, even if another tab flattens its signs" {
+  (tab, other) = (open_tab("/?lesson=7"), open_tab("/?lesson=7"))
+  invent(tab, curriculum[6].answer.join(" "))
+  tab.click("Hand it in")
+  tab.click(css("dialog button", text: "Next lesson"))
+  other.click("Flatten all")
+  expect marks_drawn(tab) == 134 and tab.texts(css("dialog h2")) == ["The tablet house"]
 }

@@ -52,3 +52,22 @@ test "on a phone, the teacher's reading doesn't cut off a long word" {
   tab.click("Hand it in")
   expect not tab.overflows_horizontally(css(".reading li"))
 }
+
+test "the praise stays in view where there's room for it, and otherwise follows the words" {
+  set_time_limit(120s)
+  (width, height, has_room) = each((360, 640, true), (320, 568, false))
+  tab = open_screen("/", width, height, is_still: true)
+  invent(tab, "ING IGHT OUND")
+  tab.click("Hand it in")
+  (dialog, praise) = (tab.bounding_box(css("dialog")), tab.bounding_box(css(".outcome")))
+  hound = tab.bounding_box(css(".read", text: "HOUND"))
+  if has_room {
+    expect dialog.y <= praise.y and praise.y + praise.height <= dialog.y + dialog.height
+  } else {
+    expect praise.y >= dialog.y + dialog.height and praise.y >= hound.y + hound.height
+  }
+
+  tab.scroll_by(css("dialog"), 0.0, 60.0)
+  expect tab.bounding_box(css(".read", text: "HOUND")).y == hound.y - 60.0
+  expect tab.bounding_box(css(".outcome")).y == if has_room { praise.y } else { praise.y - 60.0 }
+}

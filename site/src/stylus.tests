@@ -72,6 +72,26 @@ test "a drag on the tablet takes in whole signs, and stays in its word" {
   expect draft_of(tab) == "L"
 }
 
+test "the letters of a definition can be picked, and its head picks them all" {
+  tab = open_screen("/", is_still: true)
+  play.invent(tab, "IGHT")
+  tab.drag(cell(3), cell(5))
+  expect draft_of(tab) == "GHT" and play.forecast(tab) == ["0", "+2", "It would waste 2 marks."]
+  tab.type("Invent a sign for", "")
+  tab.click(cell(1))
+  expect play.forecast(tab) == ["IGHT already has a sign."]
+}
+
+// A test can't hold that button down. But a drag begins with a press, and this one begins nothing.
+test "the right mouse button picks nothing, in the word list or on the tablet" {
+  tab = open_screen("/", is_still: true)
+  tab.right_click(word("NIGHT"))
+  point_at_letter(tab, "NIGHT", 4)
+  tab.right_click(cell(1))
+  tab.hover(cell(5))
+  expect draft_of(tab) == "" and tab.count(css(".lit")) == 0
+}
+
 test "a touch that's interrupted leaves the letters as they were" {
   tab = open_screen("/", is_touch: true)
   tab.type("Invent a sign for", "ING")

@@ -65,3 +65,16 @@ test "letters that are pasted with any kind of space around them can have a sign
   tab.paste("Invent a sign for", "\u{3000}ight\u{a0}")
   expect forecast(tab) == ["−24", "+5", "It would save 19 marks."]
 }
+
+test "Undo and Redo leave the letters in the box, and their forecast follows" {
+  tab = open_tab("/")
+  invent(tab, "ING")
+  tab.type("Invent a sign for", "RING")
+  with_ing = forecast(tab)
+  expect with_ing == ["−4", "+3", "It would save 1 mark."]
+  tab.click("Undo")
+  expect marks_drawn(tab) == 106 and tab.value("Invent a sign for") == "RING"
+  expect forecast(tab) == ["−12", "+5", "It would save 7 marks."]
+  tab.click("Redo")
+  expect forecast(tab) == with_ing
+}
