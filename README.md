@@ -105,7 +105,7 @@ These hold for any words and any signs, whenever the code gives an answer. The n
 
 ### Seals and progress
 
-- A tablet is too long exactly when it has more marks than the clay holds. It earns gold exactly when it fits and is no longer than the teacher's (`Lesson.grade`). That every lesson and exercise can be played to gold is only tested.
+- A tablet is too long exactly when it has more marks than the clay holds. It earns gold exactly when it fits and is no longer than the teacher's (`Lesson.rating`). That every lesson and exercise can be played to gold is only tested.
 - Handing in a tablet that's too long changes nothing. If it fits, the lesson keeps the lower of that count and its earlier best. Nothing but handing in changes a best, and none is more than the clay holds or less than a mark for each word (`Satchel`).
 - **Each lesson, exercise and homework has its own signs and seal.** No two are saved under the same name, and changing one's signs or handing it in touches no other. Handing in or setting homework changes no signs (`Satchel`, `are_ids_apart`, `set_lesson`).
 - An exercise is found exactly when its name, such as `hard-12`, is given letter for letter (`exercises.find`).

@@ -1,6 +1,6 @@
 // Draws lists of words that have much in common, and keeps those that make good exercises.
 import random { Rng }
-import /site/src/exercises { Difficulty }
+import /site/src/exercises { Grade }
 import /site/src/homework { words_a_lesson }
 import /site/src/lessons { listed }
 import /site/src/spelling { spell }
@@ -25,9 +25,9 @@ fn Draft.new(take words: List<Text>) -> Draft {
 
 fn Draft.lead(self) -> Int { @hasty.space - @teacher.space }
 
-pub fn Draft.difficulty(self) -> Difficulty {
+pub fn Draft.grade(self) -> Grade {
   if @lead() == 0 { return :easy }
-  if @lead() <= Difficulty.middling.spare { :middling } else { :hard }
+  if @lead() <= Grade.middling.spare { :middling } else { :hard }
 }
 
 fn Draft.is_usable(self, earlier: [Draft]) -> Bool {
@@ -36,14 +36,14 @@ fn Draft.is_usable(self, earlier: [Draft]) -> Bool {
     and earlier.all(other => @words.count(word => other.words.has(word)) <= max_shared)
 }
 
-// Returns `count` exercises of each difficulty.
+// Returns `count` exercises of each grade.
 pub fn compose(count: Int, edit dice: Rng) -> List<Draft> {
   var drafts = List<Draft>()
 
   // The grades take turns, or the last would be left with the words that no other wanted.
   for _ in 0..count {
-    for difficulty in Difficulty.all {
-      next = next_draft(difficulty, drafts, edit dice)
+    for grade in Grade.all {
+      next = next_draft(grade, drafts, edit dice)
       drafts.push(next)
     }
   }
@@ -53,13 +53,13 @@ pub fn compose(count: Int, edit dice: Rng) -> List<Draft> {
 
 // The hasty pupil matches the teacher on nine lists in ten, and is hardly ever three marks behind.
 // So a list that comes close is revised a word at a time, to widen the teacher's lead.
-fn next_draft(difficulty: Difficulty, earlier: [Draft], edit dice: Rng) -> Draft {
+fn next_draft(grade: Grade, earlier: [Draft], edit dice: Rng) -> Draft {
   stock = vocabulary.filter(word => earlier.count(other => other.words.has(word)) < max_uses)
   loop {
     var draft = Draft(draw_words(stock, edit dice))
-    if not draft.is_usable(earlier) or (draft.lead() == 0) != (difficulty == :easy) { continue }
+    if not draft.is_usable(earlier) or (draft.lead() == 0) != (grade == :easy) { continue }
     for _ in 0..max_revisions {
-      if draft.difficulty() == difficulty { return draft }
+      if draft.grade() == grade { return draft }
       revised = Draft(draft.revised_words(stock, edit dice))
       if revised.is_usable(earlier) and revised.lead() >= draft.lead() { draft = revised }
     }

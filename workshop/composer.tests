@@ -1,7 +1,7 @@
 import /site/src/lessons { curriculum }
 
 test "the school's first, second and fifth lessons are of the three grades" {
-  expect [0, 1, 4].map(place => Draft(copy curriculum[place].words).difficulty())
+  expect [0, 1, 4].map(place => Draft(copy curriculum[place].words).grade())
     == [:easy, :middling, :hard]
 }
 
@@ -17,6 +17,6 @@ test "it composes as many of each grade as it's asked for" {
   set_time_limit(120s)
   var dice = random.new(1)
   drafts = compose(1, edit dice)
-  expect drafts.map(draft => draft.difficulty()) == [:easy, :middling, :hard]
+  expect drafts.map(draft => draft.grade()) == [:easy, :middling, :hard]
   expect drafts.all(draft => Set.of(draft.words).size == 20)
 }

@@ -1,4 +1,4 @@
-// The two who try each list of words: the hasty pupil who grades it, and the teacher.
+// The two who try each list of words: the hasty pupil who decides its grade, and the teacher.
 import /site/src/signs { max_signs }
 import /site/src/tablet { Tablet }
 

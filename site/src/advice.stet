@@ -8,7 +8,7 @@ import ./tablet { Tablet }
 pub type Advice = invent(run: Text) | flatten(run: Text) | nothing_to_add
 
 pub fn advise(lesson: Lesson, list: SignList) -> Advice {
-  if lesson.grade(Tablet(lesson.words, list.runs()).space()) == :masterly { return :nothing_to_add }
+  if lesson.rating(Tablet(lesson.words, list.runs()).space()) == :gold { return :nothing_to_add }
   weakest = list.runs()
     .filter(run => not lesson.answer.has(run))
     .min_by(run => appraisal.worth(lesson.words, list, run))

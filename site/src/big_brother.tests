@@ -54,7 +54,7 @@ test "a hint passes over two words that share other runs too" {
   invent(tab, "TH")
   tab.click("Hand it in")
   expect tab.has_text(css(".judgment"), "108 letters in 76 marks")
-  expect tab.count(css(".judgment .seal.masterly")) == 1
+  expect tab.count(css(".judgment .seal.gold")) == 1
 }
 
 test "a hint can point at a run that repeats within one word" {

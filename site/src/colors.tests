@@ -44,7 +44,7 @@ test "every pigment has a color of its own, on which the wedges stand out" {
 }
 
 test "the gold seal is gold, and is lighter than the plain one" {
-  gold = color_of(seal_styles, ".masterly .wax")
+  gold = color_of(seal_styles, ".gold .wax")
   expect gold.red > gold.green > 2.0 * gold.blue
   expect contrast(gold, color_of(seal_styles, ".wax")) >= 3.0
 }

@@ -39,7 +39,7 @@ test "Hard 12 is the same for everyone, is too much for the hasty pupil, and yie
   tab.click("Hand it in")
   tab.reload()
   expect tab.is_visible("You’ve handed this lesson in with 86 marks.")
-  expect tab.count(css(".hand-in .seal.masterly")) == 1 and tab.count(css(".shelf .seal")) == 0
+  expect tab.count(css(".hand-in .seal.gold")) == 1 and tab.count(css(".shelf .seal")) == 0
 }
 
 test "an exercise has forecasts, undo and reshaping, and shares its signs only with its own tabs" {

@@ -4,19 +4,18 @@
 import ./lessons { Lesson, curriculum, listed }
 import ./tablet { Tablet }
 
-// Players know these as grades. `spare` is how many more marks the clay holds than the teacher
-// needs.
-pub table Difficulty | label: Str | spare: Int {
-  easy               | "Easy"     | 4
-  middling           | "Middling" | 2
-  hard               | "Hard"     | 2
+// `spare` is how many more marks the clay holds than the teacher needs.
+pub table Grade | label: Str | spare: Int {
+  easy          | "Easy"     | 4
+  middling      | "Middling" | 2
+  hard          | "Hard"     | 2
 }
 
 pub const exercises_a_grade = 100
 
 pub type Number = Int where 1 <= it <= exercises_a_grade
 
-pub data Exercise { difficulty: Difficulty, number: Number, lesson: Lesson }
+pub data Exercise { grade: Grade, number: Number, lesson: Lesson }
 
 const catalog_text: Str = embed "exercises.txt"
 
@@ -30,8 +29,8 @@ const are_ids_apart: Bool = Set.of(ids).size == ids.size and ids.all(id => not i
 
 claim are_ids_apart
 
-pub fn Difficulty.exercises(self) -> List<Exercise> {
-  catalog.filter(exercise => exercise.difficulty == self)
+pub fn Grade.exercises(self) -> List<Exercise> {
+  catalog.filter(exercise => exercise.grade == self)
 }
 
 pub fn find(id: Str) -> Exercise? {
@@ -46,21 +45,21 @@ fn read_line(line: Str) -> Exercise? {
   (id, some(rest)) = line.cut(':') else return none
   (name, some(digits)) = id.cut('-') else return none
   (word_text, some(answer_text)) = rest.cut('/') else return none
-  (difficulty, number) = (try Difficulty.from_name(name), try Number.of(try digits.to_int()))
+  (grade, number) = (try Grade.from_name(name), try Number.of(try digits.to_int()))
   (words, answer) = (listed(word_text), listed(answer_text))
   lesson = Lesson {
     id,
-    title: "{difficulty.label} {number}",
-    remark: remark(difficulty),
-    capacity: Tablet(words, answer).space() + difficulty.spare,
+    title: "{grade.label} {number}",
+    remark: remark(grade),
+    capacity: Tablet(words, answer).space() + grade.spare,
     words,
     answer,
   }
 
-  Exercise { difficulty, number, lesson }
+  Exercise { grade, number, lesson }
 }
 
-table remark(difficulty: Difficulty) -> Str {
+table remark(grade: Grade) -> Str {
   :easy     => "Look for the biggest saving each time, and you won’t go far wrong."
   :middling => "Haste will make this fit, but the gold seal takes a second thought."
   :hard     => "A hasty pupil runs out of clay here. Be ready to flatten."

@@ -9,7 +9,7 @@ test "there are a hundred of each grade, each with its own address and title" {
   expect catalog.size == 300
   for place, exercise in catalog {
     (label, number) = (["Easy", "Middling", "Hard"][place / 100], place % 100 + 1)
-    expect exercise.difficulty.label == label and exercise.number == number
+    expect exercise.grade.label == label and exercise.number == number
     expect exercise.lesson.title == "{label} {number}"
     expect find("{label.lower_ascii()}-{number}") == exercise
   }
@@ -34,9 +34,9 @@ test "each is too long as it's set, and the teacher's 4 to 12 signs save a quart
     (letters, count) = (space(lesson.words, []), space(lesson.words, lesson.answer))
     expect 4 <= lesson.answer.size <= 12 and 4 * (letters - count) >= letters
     expect lesson.teachers_space() == count
-    expect lesson.capacity - count == if exercise.difficulty == :easy { 4 } else { 2 }
+    expect lesson.capacity - count == if exercise.grade == :easy { 4 } else { 2 }
     expect letters > lesson.capacity
-    expect lesson.grade(Tablet(lesson.words, list_of(lesson.answer).runs()).space()) == :masterly
+    expect lesson.rating(Tablet(lesson.words, list_of(lesson.answer).runs()).space()) == :gold
   }
 }
 
@@ -58,7 +58,7 @@ test "the hasty pupil does as each one's grade says, and the hints lead from the
     lesson = exercise.lesson
     runs = hasty_signs(lesson.words)
     (marks, count) = (space(lesson.words, runs), space(lesson.words, lesson.answer))
-    match exercise.difficulty {
+    match exercise.grade {
       :easy => expect marks == count
       :middling => expect count < marks <= lesson.capacity
       :hard => expect marks > lesson.capacity

@@ -44,7 +44,7 @@ pub live saved_ids = @saved.value.ids()
 pub live list = @saved.value.signs_for(@lesson.id)
 pub live tablet = Tablet(@lesson.words, @list.runs())
 pub live space = @tablet.space()
-pub live grade = @lesson.grade(@space)
+pub live rating = @lesson.rating(@space)
 pub live best = best_of(@lesson)
 pub live can_undo = history_of(@trails.get(@lesson.id), @list).can_undo()
 pub live can_redo = history_of(@trails.get(@lesson.id), @list).can_redo()

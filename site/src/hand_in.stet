@@ -27,7 +27,7 @@ pub view HandIn() {
 
   <div class="hand-in" tabindex="-1">
     if game.best is some(best) and best <= game.space {
-      <Seal grade={game.lesson.grade(best)}/>
+      <Seal rating={game.lesson.rating(best)}/>
       <p>"You’ve handed this lesson in with {best} marks."</p>
       <NextLesson/>
     } else {
@@ -58,7 +58,7 @@ view Reading(on.close) {
     </ol>
     <div class="outcome">
       <div class="judgment">
-        <Seal grade={game.grade}/>
+        <Seal rating={game.rating}/>
         <p>
           <b>"{game.lesson.letter_count()} letters in {game.space} marks, and not one lost. "</b>
           {praise(game.space - game.lesson.teachers_space())}

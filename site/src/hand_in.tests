@@ -59,13 +59,13 @@ test "the teacher's words and seal suit a tablet that's longer, as short, or sho
       "TE LOW VER ENT ION ATION FOLLOW",
       108,
       "I could do no better myself. You will be a scribe.",
-      "masterly",
+      "gold",
     ),
     (
       "AT ER ENT LOW ION FOLLOW",
       107,
       "That is shorter than mine. Sit here, and I will take your bench.",
-      "masterly",
+      "gold",
     ),
   ] {
     invent(tab, runs)
@@ -92,8 +92,8 @@ test "a shorter tablet earns the gold seal, which flattening doesn't take away" 
   tab.click("Flatten RING")
   tab.reload()
   expect tab.is_visible("You’ve handed this lesson in with 67 marks.")
-  expect tab.count(css(".shelf .seal.masterly")) == 1
-  expect tab.count(css(".hand-in .seal.masterly")) == 1
+  expect tab.count(css(".shelf .seal.gold")) == 1
+  expect tab.count(css(".hand-in .seal.gold")) == 1
 }
 
 test "a tablet that's longer than the one handed in is soft, and can't be handed in" {

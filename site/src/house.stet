@@ -3,15 +3,14 @@ import icons { Icon }
 import router
 import widgets/dialog { Dialog }
 import widgets/tabs
-import ./exercises { Difficulty }
+import ./exercises { Grade }
 import ./game
 import ./history
 import ./racks { ExerciseRack, HomeworkRack, Tally }
 
-type Room = exercises(Difficulty) | homework
+type Room = exercises(Grade) | homework
 
-const rooms: List<Room> =
-  Difficulty.all.map(difficulty => Room.exercises(difficulty)) + [Room.homework]
+const rooms: List<Room> = Grade.all.map(grade => Room.exercises(grade)) + [Room.homework]
 
 pub var is_open = false
 
@@ -29,7 +28,7 @@ pub view TabletHouse() {
 
 view Rooms(on.close) {
   var room: Room = match game.source {
-    :exercise(current) => :exercises(current.difficulty)
+    :exercise(current) => :exercises(current.grade)
     :homework => :homework
     else => :exercises(:easy)
   }
@@ -50,9 +49,9 @@ view Rooms(on.close) {
     >
       view label(labeled) {
         match labeled {
-          :exercises(difficulty) => {
-            <b>"{difficulty.label} "</b>
-            <Tally lessons={difficulty.exercises().map(exercise => exercise.lesson)}/>
+          :exercises(grade) => {
+            <b>"{grade.label} "</b>
+            <Tally lessons={grade.exercises().map(exercise => exercise.lesson)}/>
           }
           :homework => {
             <b>"Homework "</b>
@@ -63,7 +62,7 @@ view Rooms(on.close) {
     </tabs.Tabs>
     <tabs.Panel id="rooms">
       match @room {
-        :exercises(difficulty) => <ExerciseRack difficulty={difficulty} on.choose={on.close()}/>
+        :exercises(grade) => <ExerciseRack grade={grade} on.choose={on.close()}/>
         :homework => <HomeworkRack on.choose={on.close()}/>
       }
     </tabs.Panel>

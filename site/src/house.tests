@@ -19,10 +19,11 @@ test "the house shows how far each exercise has come, and opens the one that's c
   }
 
   expect tab.texts(css(".rack a")) == List.filled_by(100, place => "{place + 1}")
-  expect [".gold", ".begun", ".sealed", ".open", "[aria-current]"].map(
+  expect [".tile.gold", ".begun", ".sealed", ".open", "[aria-current]"].map(
     mark => tab.texts(css(".rack {mark}")).join(" ")
   ) == ["1", "2", "100", "2", "2"]
-  expect tab.count(css(".rack .gold .masterly")) == 1 and tab.count(css(".rack .sealed .fits")) == 1
+  expect tab.count(css(".rack .gold .seal.gold")) == 1
+    and tab.count(css(".rack .sealed .fits")) == 1
   expect tab.texts(css(".tally"))
     == ["2 of 100 sealed, 1 gold", "0 of 100 sealed, 0 gold", "0 of 100 sealed, 0 gold"]
   for room in ["Middling", "Hard"] {

@@ -12,7 +12,8 @@ pub data Lesson {
   answer: List<Text>,
 }
 
-pub type Grade = too_long | fits | masterly
+// How a tablet fares with the teacher. One that fits earns the plain seal.
+pub type Rating = too_long | fits | gold
 
 pub fn Lesson.letter_count(self) -> Int {
   // It's the space that the lesson takes before any sign is invented.
@@ -23,14 +24,14 @@ pub fn Lesson.letter_count(self) -> Int {
 
 pub fn Lesson.teachers_space(self) -> Int { Tablet(@words, @answer).space() }
 
-pub fn Lesson.grade(self, space: Int) -> Grade {
+pub fn Lesson.rating(self, space: Int) -> Rating {
   claim (result == :too_long) == (space > @capacity)
 
   // The seal is gold for a tablet that fits and is no longer than the teacher's own.
-  claim (result == :masterly) == (space <= @capacity and space <= Tablet(@words, @answer).space())
+  claim (result == :gold) == (space <= @capacity and space <= Tablet(@words, @answer).space())
 
   if space > @capacity { return :too_long }
-  if space > @teachers_space() { :fits } else { :masterly }
+  if space > @teachers_space() { :fits } else { :gold }
 }
 
 pub fn listed(text: Str) -> List<Text> { text.words().list().map(word => Text(word)) }

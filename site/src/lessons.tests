@@ -8,8 +8,8 @@ test "every lesson has twenty different words" {
 
 test "no lesson fits as it's set, and a pupil can fit each with the teacher's signs" {
   for lesson in curriculum {
-    expect lesson.grade(lesson.letter_count()) == :too_long
-    expect lesson.grade(Tablet(lesson.words, list_of(lesson.answer).runs()).space()) == :masterly
+    expect lesson.rating(lesson.letter_count()) == :too_long
+    expect lesson.rating(Tablet(lesson.words, list_of(lesson.answer).runs()).space()) == :gold
   }
 }
 
@@ -20,6 +20,6 @@ test "the lessons and their answers take the space that they were designed to" {
 }
 
 test "a tablet that's exactly full fits" {
-  expect [73, 72, 68, 67, 66].map(space => curriculum[0].grade(space))
-    == [:too_long, :fits, :fits, :masterly, :masterly]
+  expect [73, 72, 68, 67, 66].map(space => curriculum[0].rating(space))
+    == [:too_long, :fits, :fits, :gold, :gold]
 }

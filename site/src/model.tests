@@ -218,7 +218,7 @@ fn Model.expect_shown(self, tab: BrowserTab) {
   expect tab.is_visible("Lesson {@lesson.id}: {@lesson.title}{done}")
   is_gold = @best is some(marks) and marks <= @space(@lesson.answer)
   expect tab.count(css(".shelf .seal")) == if @best is none { 0 } else { 1 }
-  expect tab.count(css(".shelf .seal.masterly")) == if is_gold { 1 } else { 0 }
+  expect tab.count(css(".shelf .seal.gold")) == if is_gold { 1 } else { 0 }
 }
 
 fn worth(saved: Int) -> Text {

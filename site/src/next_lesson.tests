@@ -16,7 +16,7 @@ test "every lesson can be played to its gold seal, and the last leads to the tab
     if lesson.id != "7" { tab.click(css("dialog a", text: "Next lesson")) }
   }
 
-  expect tab.count(css(".shelf .seal.masterly")) == 7
+  expect tab.count(css(".shelf .seal.gold")) == 7
   tab.click("Back to the tablet")
   tab.click("Next lesson")
   expect tab.texts(css("dialog h2")) == ["The tablet house"]

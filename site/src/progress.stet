@@ -12,7 +12,7 @@ pub fn standing(work: Satchel, lesson: Lesson) -> Standing {
   claim (result == :gold) == (work.best(lesson) is some(marks) and marks <= lesson.teachers_space())
 
   match work.best(lesson) {
-    some(marks) => if lesson.grade(marks) == :masterly { :gold } else { :sealed }
+    some(marks) => if lesson.rating(marks) == :gold { :gold } else { :sealed }
     none => if work.signs_for(lesson.id).signs.is_empty() { :untouched } else { :begun }
   }
 }
@@ -48,7 +48,7 @@ pub fn next_exercise(work: Satchel, current: Exercise, all: [Exercise]) -> Exerc
 
   all
     .filter(
-      other => other.difficulty == current.difficulty
+      other => other.grade == current.grade
         and other.number != current.number
         and work.best(other.lesson) is none
     )
@@ -56,7 +56,7 @@ pub fn next_exercise(work: Satchel, current: Exercise, all: [Exercise]) -> Exerc
 }
 
 spec fn is_left(work: Satchel, current: Exercise, other: Exercise) -> Bool {
-  other.difficulty == current.difficulty
+  other.grade == current.grade
     and other.number != current.number
     and work.best(other.lesson) is none
 }

@@ -1,13 +1,13 @@
 // The little tablets in the tablet house, each marked with how far it has come.
 import icons { Icon }
-import ./exercises { Difficulty, Exercise, exercises_a_grade }
+import ./exercises { Exercise, Grade, exercises_a_grade }
 import ./game
 import ./homework
 import ./lessons { Lesson }
 import ./progress { Standing }
 import ./seal { Seal }
 
-pub view ExerciseRack(difficulty: Difficulty, on.choose) {
+pub view ExerciseRack(grade: Grade, on.choose) {
   <ul class="standings" aria-hidden="true">
     for standing in Standing.all {
       <li><Tile standing={standing}/>{standing.name}</li>
@@ -15,7 +15,7 @@ pub view ExerciseRack(difficulty: Difficulty, on.choose) {
     <li><Tile standing={:untouched} is_open={true}/>"open now"</li>
   </ul>
   <div class="rack">
-    for exercise in difficulty.exercises() key exercise.lesson.id {
+    for exercise in grade.exercises() key exercise.lesson.id {
       <RackedExercise exercise={exercise} on.choose={on.choose()}/>
     }
   </div>
@@ -105,8 +105,8 @@ view Tile(standing: Standing, is_open: Bool = false, text: Str = "") {
     match standing {
       :untouched => {}
       :begun => <Icon name={icons.pencil}/>
-      :sealed => <Seal grade={:fits}/>
-      :gold => <Seal grade={:masterly}/>
+      :sealed => <Seal rating={:fits}/>
+      :gold => <Seal rating={:gold}/>
     }
   </span>
 }

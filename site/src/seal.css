@@ -17,10 +17,10 @@
   stroke-width: 0.8;
 }
 
-.masterly {
+.gold {
   color: #1e3a78;
 }
 
-.masterly .wax {
+.gold .wax {
   fill: #f4c95d;
 }

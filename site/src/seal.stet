@@ -1,8 +1,8 @@
 // The teacher's rosette, which is gold for a tablet that's as short as the teacher's own.
-import ./lessons { Grade }
+import ./lessons { Rating }
 
-pub view Seal(grade: Grade) {
-  <svg class="seal {grade.name}" viewBox="-20 -20 40 40" aria-hidden="true">
+pub view Seal(rating: Rating) {
+  <svg class="seal {rating.name}" viewBox="-20 -20 40 40" aria-hidden="true">
     <circle class="wax" r="19"/>
     <circle class="rim" r="16.5"/>
     for petal in 0..8 {

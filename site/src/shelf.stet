@@ -48,6 +48,6 @@ view ShelvedLesson(lesson: Lesson) {
     aria-current={if lesson.id == game.lesson.id { "page" } else { none }}
   >
     {lesson.id}
-    if @best is some(best) { <Seal grade={lesson.grade(best)}/> }
+    if @best is some(best) { <Seal rating={lesson.rating(best)}/> }
   </a>
 }

@@ -35,7 +35,7 @@ pub view TabletView() {
     >
       for index, cell in @cells key cell.id() { <PlacedMark cell={cell} index={index}/> }
     </svg>
-    if game.grade != :too_long {
+    if game.rating != :too_long {
       <div
         class="below"
         style.margin-top="{100.0 * layout.height(game.lesson.capacity) / layout.width}%"

@@ -97,7 +97,7 @@ test "the teacher gives no seal to a tablet that another tab has made since" {
   first.click("Hand it in")
   expect first.count(css(".judgment .seal.fits")) == 1
   invent(second, "RING")
-  expect first.count(css(".seal.masterly")) == 0 and first.is_visible("Hand it in")
+  expect first.count(css(".seal.gold")) == 0 and first.is_visible("Hand it in")
 }
 
 test "the picture and the offer to forget follow what another tab does" {

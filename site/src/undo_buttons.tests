@@ -53,7 +53,7 @@ test "two taps on Undo don't leave a lesson that has been handed in" {
   spot = tab.bounding_box("Undo")
   for _ in 0..2 { press_spot(tab, spot, true) }
   expect title(tab) == "Night and morning" and runs_listed(tab) == ["ING", "IGHT"]
-  expect marks_drawn(tab) == 75 and tab.count(css(".shelf .seal.masterly")) == 1
+  expect marks_drawn(tab) == 75 and tab.count(css(".shelf .seal.gold")) == 1
 }
 
 // Small and large phones, one with large text, one on its side, tablets, and windows that are
