@@ -97,7 +97,7 @@ These hold for any words and any signs, whenever the code gives an answer. The n
 
 - A sign can be invented exactly when it's for 2 to 14 letters from A to Z that have no sign yet, and the list has fewer than 12. Inventing keeps the other signs, and can't crash. Flattening removes just its sign (`SignList`).
 - No two signs in a list have the same letters, the same wedges or the same pigment. Each has 1 to 8 wedges, and none has another pigment's stock shape (`SignList`).
-- Reshaping changes that sign's wedges and nothing else. It's refused exactly when the shape is blank, has over 8 wedges, or looks like another sign or another pigment's stock shape (`SignList.recut`). Shapes with the same wedges always count as looking alike. Which others do is only tested: both that a hidden wedge is seen through, and that a new shape isn't refused.
+- Reshaping changes that sign's wedges and nothing else. It's refused exactly when the shape is blank, has over 8 wedges, or looks like another sign or another pigment's stock shape (`SignList.reshape`). Shapes with the same wedges always count as looking alike. Which others do is only tested: both that a hidden wedge is seen through, and that a new shape isn't refused.
 - A new sign starts with your drawing exactly when it could be reshaped to that, and otherwise has stock wedges (`SignList.invent`). The drawing makes no difference to whether it can be invented, to any pigment or to the count (`drawings_are_only_for_show`).
 - Remembering or forgetting a drawing affects only the drawing for those letters (`Drawings`).
 - What's promised beside Invent comes true, if the signs haven't changed meanwhile: the new sign's wedges and pigment, the marks that it saves or wastes, or the reason that it's refused (`forecast`).

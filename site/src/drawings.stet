@@ -1,4 +1,4 @@
-// The pupil's handwriting: the shape that was last kept for each run of letters, in any lesson.
+// The pupil's drawings: the shape that was last kept for each run of letters, in any lesson.
 // It's saved apart from the satchel, where a tab that's still on an earlier version would drop it.
 import json { Json }
 import ./shapes { Shape }

@@ -43,7 +43,7 @@ test "a tab that was already open uses the drawing, for exactly those letters" {
   expect marks_drawn(second) == 101
   expect ["SUN", "IGHT", "LIGHT"].map(run => shape_listed(second, run))
     == [stock[0], post, stock[2]]
-  expect second.name_of(css(".recut .pigment-1")) == "the sign for IGHT"
+  expect second.name_of(css(".reshape .pigment-1")) == "the sign for IGHT"
   expect shape_in(second, ".spelled") == post
   expect read_each(second, ".spelled", read_tablet(second).signs) == ["LIGHT"]
 }

@@ -28,7 +28,7 @@ data Trail { history: History<SignList>, latest: SignList }
 // Each lesson has its own.
 var trails = Map<Text, Trail>()
 live saved = storage.slot("satchel", Satchel(), from_text: satchel.from_text)
-live handwriting = storage.slot("drawings", Drawings(), from_text: drawings.from_text)
+live kept_drawings = storage.slot("drawings", Drawings(), from_text: drawings.from_text)
 
 // The address says which lesson is open, so that Back works and homework can be sent as a link.
 live opened = match router.query("exercise") {
@@ -77,18 +77,18 @@ pub fn standing_of(shelved: Lesson) -> Standing { progress.standing(@saved.value
 
 pub fn is_listed(own: Lesson) -> Bool { progress.is_listed(@saved.value, own) }
 
-pub fn drawing_for(run: Str) -> Shape? { @handwriting.value.get(run) }
+pub fn drawing_for(run: Str) -> Shape? { @kept_drawings.value.get(run) }
 
 pub fn invent(run: Str, drawing: Shape?) { change(it => it.invent(run, drawing)) }
 
 pub fn flatten(run: Str) { change(it => it.flatten(run)) }
 
-pub fn keep_shape(run: Str, shape: Shape) {
-  change(it => it.recut(run, shape))
-  @handwriting.change(it => it.remember(run, shape))
+pub fn reshape(run: Str, shape: Shape) {
+  change(it => it.reshape(run, shape))
+  @kept_drawings.change(it => it.remember(run, shape))
 }
 
-pub fn forget_drawing(run: Str) { @handwriting.change(it => it.forget(run)) }
+pub fn forget_drawing(run: Str) { @kept_drawings.change(it => it.forget(run)) }
 
 pub fn flatten_all() { change(it => it = SignList()) }
 

@@ -208,7 +208,7 @@ fn Model.expect_shown(self, tab: BrowserTab) {
 
   for sign in @signs {
     expect shape_listed(tab, sign.run) == sign.shape
-    expect tab.name_of(css(".recut .pigment-{sign.pigment}")) == "the sign for {sign.run}"
+    expect tab.name_of(css(".reshape .pigment-{sign.pigment}")) == "the sign for {sign.run}"
   }
 
   expect tab.is_enabled("Undo") == not @past.is_empty()

@@ -47,7 +47,7 @@ fn Wedge.hides(self, other: Wedge) -> Bool {
 }
 
 // Each group of four digits is a wedge, as the x and y of its head and then those of its tail.
-// A new sign has the shape that goes with its pigment, until the pupil cuts another.
+// A new sign has the shape that goes with its pigment, until the pupil reshapes it.
 pub const stock: List<Shape> = [
   shape_of("0242 2024 0044 0440"),
   shape_of("0030 0232 0434 4044"),

@@ -17,7 +17,7 @@ h2 {
   padding-bottom: 0.4rem;
 }
 
-.uncut {
+.stock-shapes {
   --wedge: var(--clay);
   display: grid;
   grid-template-columns: repeat(6, minmax(0, 3rem));
@@ -68,14 +68,14 @@ li {
   white-space: nowrap;
 }
 
-.recut {
+.reshape {
   position: relative;
   display: flex;
   flex: none;
   width: auto;
 }
 
-.recut > :global(svg:last-child) {
+.reshape > :global(svg:last-child) {
   position: absolute;
   inset: auto -0.35rem -0.2rem auto;
   width: 1rem;

@@ -1,7 +1,7 @@
 // The pupil's signs, with what each one is worth and a way to flatten it.
 import icons { Icon }
 import ./appraisal
-import ./cutter { Cutter }
+import ./reshaping { Reshaping }
 import ./game
 import ./glyph { Glyph, Wedges, glyph_size }
 import ./marks { Mark }
@@ -25,7 +25,7 @@ pub view SignListView() {
       </button>
     </header>
     if game.list.signs.is_empty() {
-      <div class="uncut" aria-hidden="true">
+      <div class="stock-shapes" aria-hidden="true">
         for order, shape in shapes.stock[..6] key order {
           <svg viewBox="0 0 {glyph_size} {glyph_size}"><Wedges shape={shape}/></svg>
         }
@@ -43,16 +43,16 @@ pub view SignListView() {
 }
 
 view SignRow(sign: Sign, definition: List<Mark>) {
-  var is_cutting = false
+  var is_reshaping = false
 
   live worth = appraisal.worth(game.lesson.words, game.list, sign.run)
 
   <li on.pointerenter={stylus.point_at(Text(sign.run))} on.pointerleave={stylus.point_at(none)}>
     <button
-      class="plain recut"
+      class="plain reshape"
       aria-label="Reshape {sign.run}"
       data-tip="Give it a shape of your own"
-      on.click={@is_cutting = true}
+      on.click={@is_reshaping = true}
     >
       <Glyph sign={sign}/>
       <Icon name={icons.pencil}/>
@@ -70,7 +70,9 @@ view SignRow(sign: Sign, definition: List<Mark>) {
       "Flatten"
     </button>
   </li>
-  if @is_cutting { <Cutter sign={sign} on.close={@is_cutting = false}/> }
+  if @is_reshaping {
+    <Reshaping sign={sign} on.close={@is_reshaping = false}/>
+  }
 }
 
 fn describe_worth(worth: Int) -> Text {

@@ -41,6 +41,6 @@ test "the list and the forecast draw each sign with the wedges that it has on th
   signs = read_tablet(tab).signs
   expect expand(promised, signs) == "RING"
   expect runs_listed(tab) == ["ING", "OUND", "RING", "BRING"]
-  expect read_each(tab, ".recut", signs) == runs_listed(tab)
+  expect read_each(tab, ".reshape", signs) == runs_listed(tab)
   expect read_each(tab, ".spelled", signs) == ["RING", "BRING"]
 }

@@ -71,7 +71,8 @@ pub fn SignList.has(self, run: Str) -> Bool {
 
 pub fn SignList.get(self, run: Str) -> Sign? { @signs.first_where(sign => sign.run == run) }
 
-// The new sign starts with `drawing` if it could be recut to that, and otherwise with stock wedges.
+// The new sign starts with `drawing` if it could be reshaped to that, and otherwise with stock
+// wedges.
 pub fn SignList.invent(edit self, letters: Str, drawing: Shape? = none) {
   spec is_run = 2 <= letters.size <= longest_word and letters.bytes.all(c => c is 'A'..='Z')
   claim succeeds == (is_run and not old @has(letters) and old @signs.size < max_signs)
@@ -100,7 +101,7 @@ pub fn SignList.invent(edit self, letters: Str, drawing: Shape? = none) {
   proof stock_shapes_differ()
   place = @signs.find_where(sign => sign.run.size > run.size) else @signs.size
   @signs.insert(place, Sign { run, pigment: @free_pigment() })
-  if drawing is some(shape) { @recut(run, shape) }
+  if drawing is some(shape) { @reshape(run, shape) }
 }
 
 pub fn SignList.flatten(edit self, run: Str) {
@@ -120,7 +121,7 @@ pub fn SignList.is_shape_taken(self, shape: Shape, run: Str) -> Bool {
 }
 
 // Does nothing if the shape is blank, crowded or taken.
-pub fn SignList.recut(edit self, run: Str, shape: Shape) {
+pub fn SignList.reshape(edit self, run: Str, shape: Shape) {
   claim @signs.map(sign => sign.run) == old @signs.map(sign => sign.run)
 
   // The sign gets the shape exactly when it may have it, and nothing else changes.

@@ -37,23 +37,23 @@ test "no two stock shapes look alike" {
   }
 }
 
-test "a sign can't be recut to look like another, now or to come" {
+test "a sign can't be reshaped to look like another, now or to come" {
   var list = list_of(["AA", "BB"])
   own: Shape = shapes.stock[0][..2]
-  list.recut("AA", own)
-  for taken in [own.reversed(), shapes.stock[0], shapes.stock[7], []] { list.recut("BB", taken) }
+  list.reshape("AA", own)
+  for taken in [own.reversed(), shapes.stock[0], shapes.stock[7], []] { list.reshape("BB", taken) }
   expect list.signs.map(sign => sign.shape()) == [own, shapes.stock[1]]
-  list.recut("AA", shapes.stock[0])
+  list.reshape("AA", shapes.stock[0])
   expect list.signs[0].shape() == shapes.stock[0]
 }
 
-test "a sign can have eight wedges but not nine, and a run with no sign can't be recut" {
+test "a sign can have eight wedges but not nine, and a run with no sign can't be reshaped" {
   var list = list_of(["AA"])
   nine: Shape = shapes.stock[0] + shapes.stock[7] + shapes.stock[8]
-  list.recut("AA", nine)
-  list.recut("BB", nine[..8])
+  list.reshape("AA", nine)
+  list.reshape("BB", nine[..8])
   expect list == list_of(["AA"])
-  list.recut("AA", nine[..8])
+  list.reshape("AA", nine[..8])
   expect list.signs[0].shape() == nine[..8]
 }
 
@@ -62,14 +62,14 @@ test "a wedge that's hidden under a longer one doesn't make a shape different" {
 
   // The first stock shape has a wedge from (0, 0) to (4, 4).
   corner = Peg { x: 0, y: 0 }
-  list.recut("BB", shapes.stock[0] + [Wedge { head: corner, tail: Peg { x: 3, y: 3 } }])
+  list.reshape("BB", shapes.stock[0] + [Wedge { head: corner, tail: Peg { x: 3, y: 3 } }])
   expect list == list_of(["AA", "BB"])
 
   // These all show: a hook, a wedge at another angle, and one that points the other way.
   middle = Peg { x: 2, y: 2 }
   for (head, tail) in [(corner, corner), (corner, Peg { x: 3, y: 2 }), (middle, corner)] {
     shape = shapes.stock[0] + [Wedge { head, tail }]
-    list.recut("BB", shape)
+    list.reshape("BB", shape)
     expect list.signs[1].shape() == shape
   }
 }
@@ -85,7 +85,7 @@ test "a sign starts with its drawing, in the pigment and the place that it would
 test "a drawing that a sign can't have doesn't stop it being invented, with stock wedges" {
   var list = list_of(["AA"])
   own: Shape = shapes.stock[0][..2]
-  list.recut("AA", own)
+  list.reshape("AA", own)
   var plain = copy list
   plain.invent("BB")
 

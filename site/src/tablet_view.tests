@@ -35,7 +35,7 @@ test "a sign has the same pigment on the tablet, in the lesson and in the list" 
   expect tab.count(css(".sign.pigment-1[data-run=ING]")) == 9
   expect tab.count(css(".band.pigment-0")) == 5 and tab.count(css(".band.pigment-1")) == 4
   expect tab.texts(css(".taken.pigment-1")) == List.filled(8, Text("ING"))
-  expect tab.name_of(css(".recut .pigment-1")) == "the sign for ING"
+  expect tab.name_of(css(".reshape .pigment-1")) == "the sign for ING"
 }
 
 test "the tablet is fired when it's handed in, and is soft again once it's changed" {

@@ -1,4 +1,4 @@
-.cutter {
+.reshaping {
   width: min(23rem, 100vw - 1.5rem);
 }
 

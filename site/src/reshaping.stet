@@ -5,13 +5,13 @@ import ./glyph { Dab, Wedges, glyph_size, position }
 import ./shapes { Peg, Shape, Wedge, max_wedges, pegs_a_side }
 import ./signs { Sign }
 
-pub view Cutter(sign: Sign, on.close) {
+pub view Reshaping(sign: Sign, on.close) {
   var shape: Shape = sign.shape()
 
   live is_taken = game.list.is_shape_taken(@shape, sign.run)
 
   fn keep() {
-    game.keep_shape(sign.run, @shape)
+    game.reshape(sign.run, @shape)
     on.close()
   }
 
@@ -21,8 +21,8 @@ pub view Cutter(sign: Sign, on.close) {
   }
 
   // Unlike a Dialog, it stays open on a click outside, which would lose the drawing.
-  <AlertDialog class="cutter" aria-labelledby="cutter-title" on.close={on.close()}>
-    <h2 id="cutter-title">"Your sign for {sign.run}"</h2>
+  <AlertDialog class="reshaping" aria-labelledby="reshaping-title" on.close={on.close()}>
+    <h2 id="reshaping-title">"Your sign for {sign.run}"</h2>
     <p class="aside">
       "Drag from dot to dot to press a wedge, or tap its head and then its tail. Tap one dot twice for a hook."
     </p>

@@ -3,7 +3,7 @@ import ./play { click_beside_dialog, invent, lift_last_wedge, marks_drawn }
 
 with test_tabs
 
-fn open_cutter() -> BrowserTab {
+fn open_reshaping() -> BrowserTab {
   tab = open_tab("/")
   invent(tab, "ING")
   tab.click("Reshape ING")
@@ -19,7 +19,7 @@ fn press_wedge(tab: BrowserTab, head: Str, tail: Str) {
 fn wedges_in_head(tab: BrowserTab) -> Int { tab.count(css(".head .wedge")) }
 
 test "a shape is drawn by drags and taps, and is used all over the tablet" {
-  tab = open_cutter()
+  tab = open_reshaping()
   expect tab.is_disabled("Keep this shape")
   tab.drag("Row 1, column 2", "Row 5, column 2")
   for peg in ["Row 3, column 5", "Row 3, column 3", "Row 5, column 5", "Row 5, column 5"] {
@@ -40,7 +40,7 @@ test "a shape is drawn by drags and taps, and is used all over the tablet" {
 }
 
 test "a new shape can be canceled, or kept and then undone" {
-  tab = open_cutter()
+  tab = open_reshaping()
   press_wedge(tab, "Row 1, column 1", "Row 2, column 2")
   tab.click("Cancel")
   expect wedges_in_head(tab) == 4
@@ -51,7 +51,7 @@ test "a new shape can be canceled, or kept and then undone" {
 }
 
 test "a stray click beside the dialog doesn't lose the drawing, and Escape still cancels it" {
-  tab = open_cutter()
+  tab = open_reshaping()
   press_wedge(tab, "Row 1, column 1", "Row 2, column 2")
   click_beside_dialog(tab)
   expect tab.count(css(".pad .wedge")) == 1
@@ -60,7 +60,7 @@ test "a stray click beside the dialog doesn't lose the drawing, and Escape still
 }
 
 test "another sign's shape can't be kept" {
-  tab = open_cutter()
+  tab = open_reshaping()
   for column in [5, 1, 3] {
     press_wedge(tab, "Row 1, column {column}", "Row 5, column {column}")
   }
@@ -70,7 +70,7 @@ test "another sign's shape can't be kept" {
 }
 
 test "a shape has eight wedges at most, and none twice" {
-  tab = open_cutter()
+  tab = open_reshaping()
   for _ in 0..2 { press_wedge(tab, "Row 5, column 5", "Row 5, column 1") }
   expect tab.is_visible("1 of 8 wedges")
   for peg in 0..9 {
@@ -81,7 +81,7 @@ test "a shape has eight wedges at most, and none twice" {
 }
 
 test "smoothing the clay also forgets a wedge that was only begun" {
-  tab = open_cutter()
+  tab = open_reshaping()
   press_wedge(tab, "Row 1, column 1", "Row 2, column 2")
   tab.press_in("Row 4, column 4", "enter")
   expect tab.count(css(".pending")) == 1
