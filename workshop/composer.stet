@@ -2,12 +2,12 @@
 import random { Rng }
 import /site/src/exercises { Grade }
 import /site/src/homework { words_a_lesson }
-import /site/src/lessons { listed }
+import /site/src/lessons { words_in }
 import /site/src/spelling { spell }
 import ./solvers { Attempt }
 
 const vocabulary_text: Str = embed "vocabulary.txt"
-const vocabulary = listed(vocabulary_text)
+const vocabulary = words_in(vocabulary_text)
 
 // These are stricter than the rules ask, so that exercises don't feel alike.
 const max_shared = 8

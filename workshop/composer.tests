@@ -8,8 +8,8 @@ test "the school's first, second and fifth lessons are of the three grades" {
 test "a list is of no use if it saves too little, needs too few signs or has been used" {
   draft = Draft(curriculum[0].words)
   expect draft.is_usable([]) and not draft.is_usable([draft])
-  expect not Draft(listed("NIGHT LIGHT SIGHT RIGHT MIGHT TIGHT")).is_usable([])
-  padding = listed("ABCDEFGHIJKLM NOPQRSTUVWXYZ MLKJIHGFEDCBA ZYXWVUTSRQPON")
+  expect not Draft(words_in("NIGHT LIGHT SIGHT RIGHT MIGHT TIGHT")).is_usable([])
+  padding = words_in("ABCDEFGHIJKLM NOPQRSTUVWXYZ MLKJIHGFEDCBA ZYXWVUTSRQPON")
   expect not Draft(draft.words + padding).is_usable([])
 }
 

@@ -1,4 +1,4 @@
-import /site/src/lessons { curriculum, listed }
+import /site/src/lessons { curriculum, words_in }
 
 fn hasty_on(number: Int) -> (Text, Int) {
   tried = hasty_pupil(curriculum[number - 1].words)
@@ -11,7 +11,7 @@ test hasty_on {
   5 => ("AND ING NDER NDING STAND UNDER ENDING LUNDER", 82)
 }
 
-expect hasty_pupil(listed("CAT DOG EEL")) == Attempt { runs: [], space: 9 }
+expect hasty_pupil(words_in("CAT DOG EEL")) == Attempt { runs: [], space: 9 }
 
 test "the teacher finds the counts of the school's lessons" {
   set_time_limit(120s)

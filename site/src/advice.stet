@@ -27,7 +27,7 @@ pub fn advise(lesson: Lesson, list: SignList) -> Advice {
 
 fn saving(lesson: Lesson, list: SignList, run: Str) -> Int {
   match appraisal.forecast(lesson.words, list, run) {
-    :change(_, words, definitions) => -(words + definitions)
+    :change(_, in_words, in_definitions) => -(in_words + in_definitions)
     :refused(_) => 0
   }
 }

@@ -4,30 +4,32 @@ import ./shapes { Shape }
 import ./signs { Refusal, Sign, SignList }
 import ./tablet { Tablet }
 
-// `words` and `definitions` are how much each part of the tablet would grow.
-pub type Forecast = refused(Refusal) | change(sign: Sign, words: Int, definitions: Int)
+// `in_words` and `in_definitions` are how much each part of the tablet would grow.
+pub type Forecast = refused(Refusal) | change(sign: Sign, in_words: Int, in_definitions: Int)
 
 // What would come of inventing a sign for these letters.
-pub fn forecast(lesson: [Text], list: SignList, letters: Str, drawing: Shape? = none) -> Forecast {
+pub fn forecast(words: [Text], list: SignList, letters: Str, drawing: Shape? = none) -> Forecast {
   // It's refused exactly when inventing would be, and for the same reason.
   claim if result is :refused(refusal) {
     after_inventing(list, letters, drawing) == :refused(refusal)
   }
 
   // Otherwise it's the sign that inventing makes, and the change in each part and in the whole.
-  claim if result is :change(sign, words, definitions) {
+  claim if result is :change(sign, in_words, in_definitions) {
     after_inventing(list, letters, drawing) is :invented(longer)
       and longer.signs.has(sign)
       and sign.run == letters
-      and written(lesson, longer).word_space() == written(lesson, list).word_space() + words
-      and written(lesson, longer).definition_space()
-        == written(lesson, list).definition_space() + definitions
+      and written(words, longer).word_space() == written(words, list).word_space() + in_words
+      and written(words, longer).definition_space()
+        == written(words, list).definition_space() + in_definitions
   }
 
-  claim if result is :change(_, words, definitions)
+  claim if result is :change(_, in_words, in_definitions)
       and after_inventing(list, letters, drawing) is :invented(longer) {
-    if written(lesson, list).space() returns before {
-      if written(lesson, longer).space() returns after { after == before + words + definitions }
+    if written(words, list).space() returns before {
+      if written(words, longer).space() returns after {
+        after == before + in_words + in_definitions
+      }
     }
   }
 
@@ -39,22 +41,21 @@ pub fn forecast(lesson: [Text], list: SignList, letters: Str, drawing: Shape? = 
   var longer = list
   longer.invent(letters, drawing) catch refusal { return :refused(refusal) }
   sign = longer.get(letters) else panic("a sign that was invented is in the list")
-  (now, then) = (Tablet(lesson, list.runs()), Tablet(lesson, longer.runs()))
+  (now, then) = (Tablet(words, list.runs()), Tablet(words, longer.runs()))
   :change(
     sign: sign,
-    words: then.word_space() - now.word_space(),
-    definitions: then.definition_space() - now.definition_space(),
+    in_words: then.word_space() - now.word_space(),
+    in_definitions: then.definition_space() - now.definition_space(),
   )
 }
 
 // How many more marks the tablet would take without this sign. A poor sign's worth is negative.
-pub fn worth(lesson: [Text], list: SignList, run: Str) -> Int {
-  claim written(lesson, after_flattening(list, run)).space()
-    == written(lesson, list).space() + result
+pub fn worth(words: [Text], list: SignList, run: Str) -> Int {
+  claim written(words, after_flattening(list, run)).space() == written(words, list).space() + result
 
   var shorter = list
   shorter.flatten(run)
-  Tablet(lesson, shorter.runs()).space() - Tablet(lesson, list.runs()).space()
+  Tablet(words, shorter.runs()).space() - Tablet(words, list.runs()).space()
 }
 
 // A drawing changes nothing but wedges: not a refusal, a pigment, or the runs that are counted.
@@ -80,4 +81,4 @@ fn after_flattening(take list: SignList, run: Str) -> SignList {
   list
 }
 
-fn written(lesson: [Text], list: SignList) -> Tablet { Tablet(lesson, list.runs()) }
+fn written(words: [Text], list: SignList) -> Tablet { Tablet(words, list.runs()) }

@@ -1,7 +1,7 @@
 import ./exercises { catalog }
-import ./lessons { curriculum, listed }
+import ./lessons { curriculum, words_in }
 
-fn said(run: Str, words: Str) -> Text { clue_to(run, listed(words)).put_in_words() }
+fn said(run: Str, words: Str) -> Text { clue_to(run, words_in(words)).put_in_words() }
 
 test said {
   "TH", "THROUGH THOUGH THROW" => "Look for 2 letters that THOUGH and THROW share."
@@ -22,7 +22,7 @@ fn runs_in(word: Str, size: Int) -> List<Text> {
 
 // Every run that a pupil could take the sentence to mean.
 fn readings(sentence: Str) -> List<Text> {
-  match listed(sentence.replace(".", "")) {
+  match words_in(sentence.replace(".", "")) {
     ["Look", "for", size, "letters", "that", first, "and", second, "share"] =>
       runs_in(first, number(size)).filter(run => second.contains(run))
     ["Look", "for", size, "letters", "that", "keep", "coming", "back", "in", word] => {

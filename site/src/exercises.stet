@@ -1,7 +1,7 @@
 // The three hundred exercises. The workshop composed them once, and exercises.txt has the last
 // word on them now. Changing a line of it would change what an address means, and could take away
 // seals that were earned there.
-import ./lessons { Lesson, curriculum, listed }
+import ./lessons { Lesson, curriculum, words_in }
 import ./tablet { Tablet }
 
 // `spare` is how many more marks the clay holds than the teacher needs.
@@ -46,7 +46,7 @@ fn read_line(line: Str) -> Exercise? {
   (name, some(digits)) = id.cut('-') else return none
   (word_text, some(answer_text)) = rest.cut('/') else return none
   (grade, number) = (try Grade.from_name(name), try Number.of(try digits.to_int()))
-  (words, answer) = (listed(word_text), listed(answer_text))
+  (words, answer) = (words_in(word_text), words_in(answer_text))
   lesson = Lesson {
     id,
     title: "{grade.label} {number}",

@@ -8,7 +8,7 @@ live capacity = game.lesson.capacity
 live full_scale = max(game.space, game.lesson.letter_count())
 
 live expected_space = match stylus.forecast {
-  :change(_, words, definitions) => game.space + words + definitions
+  :change(_, in_words, in_definitions) => game.space + in_words + in_definitions
   :refused(_) => game.space
 }
 

@@ -51,7 +51,7 @@ view Reading(on.close) {
     <ol>
       for line, letters in game.tablet.read_back() key line {
         <li style.--line-number={line}>
-          <span class="written"><MarksView marks={game.tablet.words[line]}/></span>
+          <span class="written"><MarksView marks={game.tablet.spellings[line]}/></span>
           <span class="read">{letters.utf8_lossy()}</span>
         </li>
       }

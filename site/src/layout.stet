@@ -48,8 +48,8 @@ spec fn written_definitions(definitions: [List<Mark>], count: Int) -> [Imprint] 
   )
 }
 
-spec fn written_words(words: [List<Mark>]) -> [Imprint] {
-  words.flat_map(marks => written(:word, marks))
+spec fn written_words(spellings: [List<Mark>]) -> [Imprint] {
+  spellings.flat_map(marks => written(:word, marks))
 }
 
 // The letters that are picked or lit with a cell are the ones that its mark stands for.
@@ -62,7 +62,7 @@ pub fn cells_of(tablet: Tablet) -> List<Cell> {
 
   // The cells are the definitions and then the words, mark for mark, in order.
   claim imprints(result)
-    == written_definitions(tablet.definitions, tablet.runs.size) + written_words(tablet.words)
+    == written_definitions(tablet.definitions, tablet.runs.size) + written_words(tablet.spellings)
   claim every cell in result { is_faithful(cell, tablet.runs) }
 
   var cells = List<Cell>()
@@ -82,14 +82,15 @@ pub fn cells_of(tablet: Tablet) -> List<Cell> {
     cells.append(line_of(:definition, run, marks, tablet.runs))
   }
 
-  for line, marks in tablet.words {
-    invariant cells.size == tablet.definition_space() + tablet.words[..line].sum(done => done.size)
+  for line, marks in tablet.spellings {
+    invariant cells.size
+      == tablet.definition_space() + tablet.spellings[..line].sum(done => done.size)
     invariant imprints(cells)
       == written_definitions(tablet.definitions, tablet.runs.size)
-        + written_words(tablet.words[..line])
+        + written_words(tablet.spellings[..line])
     invariant cells.all(cell => is_faithful(cell, tablet.runs))
 
-    cells.append(line_of(:word, tablet.lesson[line], marks, tablet.runs))
+    cells.append(line_of(:word, tablet.words[line], marks, tablet.runs))
   }
 
   cells

@@ -14,7 +14,7 @@ pub view LessonView() {
     <p class="aside remark">{game.lesson.remark}</p>
     <ol class="words" style.--letters-across={@letters_across}>
       for line, word in game.lesson.words key word {
-        cells = layout.line_of(:word, word, game.tablet.words[line], game.tablet.runs)
+        cells = layout.line_of(:word, word, game.tablet.spellings[line], game.tablet.runs)
         <li aria-label="{word}, {cells.size.with_noun("mark", "marks")}">
           <Word word={word} cells={cells}/>
         </li>

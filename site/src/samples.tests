@@ -18,7 +18,7 @@ fn wedge(row: Int, column: Int, to_row: Int, to_column: Int) -> Wedge {
 }
 
 // As homework, these take 92 marks, with room for 58.
-pub const ears = lessons.listed("""
+pub const ears = lessons.words_in("""
   HEAR HEARD HEART HEARTH EAR EARTH EARLY EARN LEARN YEARN
   YEAR NEAR DEAR FEAR GEAR CLEAR SPEAR SHEAR BEARD PEARL
   """)

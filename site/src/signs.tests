@@ -18,7 +18,7 @@ test "a sign needs two to fourteen capital letters that have no sign yet" {
 }
 
 test "there is no thirteenth sign" {
-  var list = list_of(lessons.listed("AA BB CC DD EE FF GG HH II JJ KK LL"))
+  var list = list_of(lessons.words_in("AA BB CC DD EE FF GG HH II JJ KK LL"))
   expect list.invent("MM") fails Refusal.list_is_full
 }
 

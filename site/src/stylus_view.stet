@@ -26,19 +26,22 @@ pub view StylusView() {
     <div id="forecast" class="forecast" aria-live="polite">
       match stylus.forecast {
         :refused(refusal) => <p class="aside">{explain(refusal, stylus.letters)}</p>
-        :change(_, words, definitions) => <Account words={words} definitions={definitions}/>
+        :change(_, in_words, in_definitions) => <Account
+          in_words={in_words}
+          in_definitions={in_definitions}
+        />
       }
     </div>
   </form>
 }
 
-view Account(words: Int, definitions: Int) {
-  live total = words + definitions
+view Account(in_words: Int, in_definitions: Int) {
+  live total = in_words + in_definitions
   live is_in_lesson = game.lesson.words.any(word => word.contains(stylus.letters))
 
   <dl class="account">
-    <div><dt>"The words"</dt><dd>{signed(words)}</dd></div>
-    <div><dt>"The definitions"</dt><dd>{signed(definitions)}</dd></div>
+    <div><dt>"The words"</dt><dd>{signed(in_words)}</dd></div>
+    <div><dt>"The definitions"</dt><dd>{signed(in_definitions)}</dd></div>
   </dl>
   <p class="verdict" class.good={@total < 0} class.bad={@total > 0}>
     if not @is_in_lesson { "No word has those letters. " }

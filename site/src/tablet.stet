@@ -2,13 +2,13 @@
 import ./marks { Mark, is_fewest, is_legible, meaning, spells }
 import ./spelling { spell }
 
-// `lesson` and `runs` are what the scribe had in mind. Only `definitions` and `words` are on the
-// clay.
+// `words` and `runs` are what the scribe had in mind. Only `definitions`, and the words'
+// `spellings`, are on the clay.
 pub type Tablet {
-  pub readonly lesson: List<Text>,
+  pub readonly words: List<Text>,
   pub readonly runs: List<Text>,
   pub readonly definitions: List<List<Mark>>,
-  pub readonly words: List<List<Mark>>,
+  pub readonly spellings: List<List<Mark>>,
 }
   // Every sign is defined once, with letters and earlier signs alone, so none depends on itself.
   claim @definitions.size == @runs.size
@@ -16,30 +16,30 @@ pub type Tablet {
     is_best_spelling(@definitions[place], @runs[place], @runs[..place])
   }
   // Every word is there, with the fewest marks that the signs allow.
-  claim @words.size == @lesson.size
-  claim every line in 0..@lesson.size { is_best_spelling(@words[line], @lesson[line], @runs) }
+  claim @spellings.size == @words.size
+  claim every line in 0..@words.size { is_best_spelling(@spellings[line], @words[line], @runs) }
 
 spec fn is_best_spelling(marks: [Mark], text: Str, runs: [Text]) -> Bool {
   spells(marks, text.bytes, runs) and is_fewest(marks.size, text.bytes, runs)
 }
 
-pub fn Tablet.new(lesson: [Text], runs: [Text]) -> Tablet {
-  claim result.lesson == lesson and result.runs == runs
+pub fn Tablet.new(words: [Text], runs: [Text]) -> Tablet {
+  claim result.words == words and result.runs == runs
 
   var definitions = List<List<Mark>>()
   for place, run in runs { definitions.push(spell(run, runs[..place])) }
-  Tablet { lesson, runs, definitions, words: lesson.map(word => spell(word, runs)) }
+  Tablet { words, runs, definitions, spellings: words.map(word => spell(word, runs)) }
 }
 
 // A definition takes one space for the sign itself, and one for each mark that explains it.
 pub fn Tablet.definition_space(self) -> Int { @definitions.sum(marks => 1 + marks.size) }
 
-pub fn Tablet.word_space(self) -> Int { @words.sum(marks => marks.size) }
+pub fn Tablet.word_space(self) -> Int { @spellings.sum(marks => marks.size) }
 
 pub fn Tablet.space(self) -> Int {
   claim result
-    == @runs.size + @definitions.sum(marks => marks.size) + @words.sum(marks => marks.size)
-  claim result >= @lesson.count(word => not word.is_empty())
+    == @runs.size + @definitions.sum(marks => marks.size) + @spellings.sum(marks => marks.size)
+  claim result >= @words.count(word => not word.is_empty())
 
   @definition_space() + @word_space()
 }
@@ -47,7 +47,7 @@ pub fn Tablet.space(self) -> Int {
 // Reads the tablet as a stranger would, from the marks on the clay alone: learns each sign in turn
 // from its definition, and then expands the words. That gives back the lesson, letter for letter.
 pub fn Tablet.read_back(self) -> List<List<u8>> {
-  claim result == @lesson.map(word => word.bytes)
+  claim result == @words.map(word => word.bytes)
   claim terminates
 
   var learned = List<List<u8>>()
@@ -58,8 +58,8 @@ pub fn Tablet.read_back(self) -> List<List<u8>> {
   }
 
   var read = List<List<u8>>()
-  for line, marks in @words {
-    invariant has_learned(read, @lesson[..line])
+  for line, marks in @spellings {
+    invariant has_learned(read, @words[..line])
 
     read.push(expand(marks, learned))
   }

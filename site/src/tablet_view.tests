@@ -67,7 +67,7 @@ test "each lesson reads back from the drawn tablet, in plain letters and in the 
 test "twelve signs are told apart by their wedges, on the clay and off it, and on a phone" {
   set_time_limit(120s)
   tab = open_screen("/?lesson=4", is_still: true)
-  runs = lessons.listed("TH OU RO GR ND ZZ OUT ANT OUGH ROUT ROUGH THROUGHOUT")
+  runs = lessons.words_in("TH OU RO GR ND ZZ OUT ANT OUGH ROUT ROUGH THROUGHOUT")
   invent(tab, runs.reversed().join(" "))
   for width in [1280, 360] {
     tab.resize(width, 740)

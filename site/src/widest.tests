@@ -15,7 +15,7 @@ fn widest_words() -> List<Text> {
 }
 
 fn too_narrow(tab: BrowserTab) -> List<Text> {
-  lessons.listed("html .panel .big-brother dialog li h2 p")
+  lessons.words_in("html .panel .big-brother dialog li h2 p")
     .filter(area => tab.count(css(area)) > 0 and tab.overflows_horizontally(css(area)))
 }
 
