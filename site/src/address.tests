@@ -44,11 +44,11 @@ test "an exercise comes before any lesson or words in the address" {
 }
 
 test "broken homework opens the form, over the address's lesson or else the first" {
-  (address, lesson, words, count) = each(
+  (link, lesson, words, count) = each(
     ("/?lesson=3&words=cat,bat", "Stars and sparks", "cat bat", 2),
     ("/?words=", "Night and morning", "", 0),
   )
-  tab = open_tab(address)
+  tab = open_tab(link)
   expect title(tab) == lesson and tab.value("Your words") == words
   expect tab.texts(role(:alert)) == ["A lesson has 20 words, and this has {count}."]
 }
@@ -66,11 +66,11 @@ test "good homework comes before the address's lesson" {
 test "the shelf, the form and the house spell each address in the same way" {
   tab = open_tab("/")
   set_homework(tab, ears.join(" "))
-  homework = "/?words={ears.join("%2C")}"
-  expect tab.address() == homework
+  link = "/?words={ears.join("%2C")}"
+  expect tab.address() == link
   tab.click("Lesson 3: Stars and sparks")
   expect tab.address() == "/?lesson=3"
   enter_room(tab, "Homework")
   tab.click(css(".homework a"))
-  expect tab.address() == homework
+  expect tab.address() == link
 }

@@ -1,5 +1,6 @@
 import widgets/shortcuts { Command }
 import widgets/tooltips { Tooltips }
+import ./address
 import ./big_brother { BigBrother }
 import ./game
 import ./gauge { Gauge }
@@ -46,11 +47,11 @@ view Page() {
       <Shelf/>
       <Help/>
       // On a phone the word list's title is a long way down, and the shelf has no place for it.
-      if game.source is :exercise(_) {
+      if address.source is :exercise(_) {
         <p class="exercise-name" aria-hidden="true">{game.lesson.title}</p>
       }
     </header>
-    if game.source is :no_such_exercise {
+    if address.source is :no_such_exercise {
       <p class="alert warning wrong-address" role="alert">
         "There’s no such exercise, so here is lesson 1."
       </p>

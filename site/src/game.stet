@@ -1,26 +1,15 @@
 // The lesson that's open, and the signs that it's written with.
-import router
 import storage
 import extra/undo { History }
+import ./address
 import ./drawings { Drawings }
 import ./exercises { Exercise }
-import ./homework { Problem }
-import ./lessons { Lesson, curriculum }
+import ./lessons { Lesson }
 import ./progress { Standing }
 import ./satchel { Satchel }
 import ./shapes { Shape }
 import ./signs { SignList }
 import ./tablet { Tablet }
-
-// What the address named. The last two are mistakes, for which a school lesson is opened instead.
-pub type Source =
-  | school
-  | exercise(Exercise)
-  | homework
-  | broken_homework(Problem)
-  | no_such_exercise
-
-data Opened { lesson: Lesson, source: Source }
 
 // The steps that were taken in this tab, and the signs that they led to.
 data Trail { history: History<SignList>, latest: SignList }
@@ -30,15 +19,7 @@ var trails = Map<Text, Trail>()
 live saved = storage.slot("satchel", Satchel(), from_text: satchel.from_text)
 live kept_drawings = storage.slot("drawings", Drawings(), from_text: drawings.from_text)
 
-// The address says which lesson is open, so that Back works and homework can be sent as a link.
-live opened = match router.query("exercise") {
-  some(id) => open_exercise(id)
-  none => open(router.query("lesson"), router.query("words"))
-}
-
-pub live lesson = @opened.lesson
-pub live source = @opened.source
-pub live broken_link: Problem? = if @source is :broken_homework(problem) { problem } else { none }
+pub live lesson = address.opened.lesson
 pub live latest_homework = @saved.value.latest_homework
 pub live saved_ids = @saved.value.ids()
 pub live list = @saved.value.signs_for(@lesson.id)
@@ -49,26 +30,6 @@ pub live best = best_of(@lesson)
 pub live can_undo = history_of(@trails.get(@lesson.id), @list).can_undo()
 pub live can_redo = history_of(@trails.get(@lesson.id), @list).can_redo()
 
-pub live next_exercise: Exercise? = match @source {
-  :exercise(current) => progress.next_exercise(@saved.value, current, exercises.catalog)
-  else => none
-}
-
-fn open(id: Text?, words: Text?) -> Opened {
-  numbered = curriculum.first_where(known => known.id == id) else curriculum[0]
-  text = words else return Opened { lesson: numbered, source: :school }
-  own = homework.set_lesson(text) catch problem {
-    return Opened { lesson: numbered, source: :broken_homework(problem) }
-  }
-
-  Opened { lesson: own, source: :homework }
-}
-
-fn open_exercise(id: Str) -> Opened {
-  found = exercises.find(id) else return Opened { lesson: curriculum[0], source: :no_such_exercise }
-  Opened { lesson: found.lesson, source: :exercise(found) }
-}
-
 pub fn remember_homework(id: Text) { @saved.change(it => it.remember_homework(id)) }
 
 pub fn best_of(shelved: Lesson) -> Int? { @saved.value.best(shelved) }
@@ -76,6 +37,10 @@ pub fn best_of(shelved: Lesson) -> Int? { @saved.value.best(shelved) }
 pub fn standing_of(shelved: Lesson) -> Standing { progress.standing(@saved.value, shelved) }
 
 pub fn is_listed(own: Lesson) -> Bool { progress.is_listed(@saved.value, own) }
+
+pub fn next_exercise(current: Exercise) -> Exercise? {
+  progress.next_exercise(@saved.value, current, exercises.catalog)
+}
 
 pub fn drawing_for(run: Str) -> Shape? { @kept_drawings.value.get(run) }
 

@@ -2,11 +2,9 @@
 import widgets/dialog { Dialog }
 import ./game
 import ./house
-import ./lessons { curriculum }
 import ./marks_view { MarksView }
+import ./next_lesson { NextLesson }
 import ./seal { Seal }
-
-live next_lesson = curriculum.get((curriculum.find(game.lesson) else curriculum.size) + 1)
 
 // This stands where the marks used to spill, so it's only drawn while the lesson fits.
 pub view HandIn() {
@@ -70,16 +68,6 @@ view Reading(on.close) {
       </footer>
     </div>
   </Dialog>
-}
-
-view NextLesson() {
-  if @next_lesson is some(next) {
-    <a class="button primary" href="?lesson={next.id}">"Next lesson"</a>
-  } else if game.next_exercise is some(next) {
-    <a class="button primary" href="?exercise={next.lesson.id}">"Next lesson"</a>
-  } else if game.lesson == curriculum.last() {
-    <button class="primary" on.click={house.open()}>"Next lesson"</button>
-  }
 }
 
 fn praise(marks_behind: Int) -> Text {

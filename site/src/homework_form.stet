@@ -1,12 +1,13 @@
 // A dialog in which to set a lesson of one's own.
 import router
 import widgets/dialog { AlertDialog }
+import ./address
 import ./game
 import ./homework { Problem, words_a_lesson }
 
 pub view HomeworkForm(on.close) {
-  var text = (router.query("words") else game.latest_homework).replace(",", " ")
-  var problem: Problem? = game.broken_link
+  var text = (address.homework_text else game.latest_homework).replace(",", " ")
+  var problem: Problem? = if address.source is :broken_homework(reason) { reason } else { none }
 
   fn set() {
     lesson = homework.set_lesson(@text) catch found {
@@ -15,7 +16,7 @@ pub view HomeworkForm(on.close) {
     }
 
     game.remember_homework(lesson.id)
-    router.push("?words={lesson.id}")
+    router.push(address.of_homework(lesson))
     on.close()
   }
 

@@ -3,6 +3,7 @@ import icons { Icon }
 import router
 import widgets/dialog { Dialog }
 import widgets/tabs
+import ./address
 import ./exercises { Grade }
 import ./game
 import ./history
@@ -27,7 +28,7 @@ pub view TabletHouse() {
 }
 
 view Rooms(on.close) {
-  var room: Room = match game.source {
+  var room: Room = match address.source {
     :exercise(current) => :exercises(current.grade)
     :homework => :homework
     else => :exercises(:easy)

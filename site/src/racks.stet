@@ -1,5 +1,6 @@
 // The little tablets in the tablet house, each marked with how far it has come.
 import icons { Icon }
+import ./address
 import ./exercises { Exercise, Grade, exercises_a_grade }
 import ./game
 import ./homework
@@ -26,7 +27,7 @@ view RackedExercise(exercise: Exercise, on.choose) {
   live is_open = exercise.lesson.id == game.lesson.id
 
   <a
-    href="?exercise={exercise.lesson.id}"
+    href={address.of_exercise(exercise)}
     aria-label="{exercise.lesson.title}, {@standing.name}"
     aria-current={if @is_open { "page" } else { none }}
     on.click={on.choose()}
@@ -80,7 +81,7 @@ view RackedHomework(lesson: Lesson, has_namesake: Bool, on.choose) {
   live is_open = lesson.id == game.lesson.id
 
   <a
-    href="?words={lesson.id}"
+    href={address.of_homework(lesson)}
     aria-current={if @is_open { "page" } else { none }}
     on.click={on.choose()}
   >

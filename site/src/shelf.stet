@@ -1,5 +1,6 @@
 // A row of little tablets, one for each lesson.
 import icons { Icon }
+import ./address
 import ./game
 import ./homework_form { HomeworkForm }
 import ./house { TabletHouse }
@@ -7,7 +8,7 @@ import ./lessons { Lesson, curriculum }
 import ./seal { Seal }
 
 pub view Shelf() {
-  var is_setting = game.broken_link is not none
+  var is_setting = address.source is :broken_homework(_)
 
   <nav class="shelf" aria-label="Lessons">
     for lesson in curriculum { <ShelvedLesson lesson={lesson}/> }
@@ -15,7 +16,7 @@ pub view Shelf() {
       class="plain shelved"
       aria-label="Set your own homework"
       data-tip="Set your own homework"
-      aria-current={if game.source is :homework { "page" } else { none }}
+      aria-current={if address.source is :homework { "page" } else { none }}
       on.click={@is_setting = true}
     >
       <Icon name={icons.plus}/>
@@ -24,7 +25,7 @@ pub view Shelf() {
       class="plain shelved"
       aria-label="The tablet house"
       data-tip="The tablet house: exercises and homework"
-      aria-current={if game.source is :exercise(_) { "page" } else { none }}
+      aria-current={if address.source is :exercise(_) { "page" } else { none }}
       on.click={house.open()}
     >
       <Icon name={icons.landmark}/>
@@ -40,7 +41,7 @@ view ShelvedLesson(lesson: Lesson) {
     "Lesson {lesson.id}: {lesson.title}" + (@best.map(marks => ", done in {marks} marks") else "")
 
   <a
-    href="?lesson={lesson.id}"
+    href={address.of_lesson(lesson)}
     class="shelved"
     class.fired={@best is not none}
     aria-label={@label}
