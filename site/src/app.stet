@@ -29,8 +29,8 @@ fn hear_key(event: KeyEvent) {
   is_typing = event.in_text_field and not stylus.draft.is_empty()
   shortcut = @listener.press(KeyEvent { ..event, in_text_field: is_typing }, commands) else return
   match shortcut {
-    :undo => game.step_back()
-    :redo => game.step_forward()
+    :undo => game.undo()
+    :redo => game.redo()
     :clear => stylus.write("")
   }
 }

@@ -4,9 +4,10 @@ import widgets/dialog { AlertDialog }
 import ./address
 import ./game
 import ./homework { Problem, words_a_lesson }
+import ./saves
 
 pub view HomeworkForm(on.close) {
-  var text = (address.homework_text else game.latest_homework).replace(",", " ")
+  var text = (address.homework_text else saves.latest_homework).replace(",", " ")
   var problem: Problem? = if address.source is :broken_homework(reason) { reason } else { none }
 
   fn set() {
@@ -15,7 +16,7 @@ pub view HomeworkForm(on.close) {
       return
     }
 
-    game.remember_homework(lesson.id)
+    saves.remember_homework(lesson.id)
     router.push(address.of_homework(lesson))
     on.close()
   }

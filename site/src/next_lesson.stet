@@ -3,12 +3,13 @@ import ./address
 import ./game
 import ./house
 import ./lessons { Lesson, curriculum }
+import ./saves
 
 type Destination = page(Href) | house | nowhere
 
 live destination: Destination = match address.source {
   :school | :broken_homework(_) | :no_such_exercise => after_school_lesson(game.lesson)
-  :exercise(current) => match game.next_exercise(current) {
+  :exercise(current) => match saves.next_exercise(current) {
     some(next) => :page(address.of_exercise(next))
     none => :nowhere
   }

@@ -6,6 +6,7 @@ import ./game
 import ./homework
 import ./lessons { Lesson }
 import ./progress { Standing }
+import ./saves
 import ./seal { Seal }
 
 pub view ExerciseRack(grade: Grade, on.choose) {
@@ -23,7 +24,7 @@ pub view ExerciseRack(grade: Grade, on.choose) {
 }
 
 view RackedExercise(exercise: Exercise, on.choose) {
-  live standing = game.standing_of(exercise.lesson)
+  live standing = saves.standing_of(exercise.lesson)
   live is_open = exercise.lesson.id == game.lesson.id
 
   <a
@@ -57,8 +58,8 @@ fn move_focus(event: KeyEvent, from: Int) {
 
 pub view HomeworkRack(on.choose) {
   // The teacher has to search each one afresh, so this is kept apart from what changes with a move.
-  live known = game.saved_ids.filter_map(id => homework.from_id(id)).sorted_by(own => own.words)
-  live listed = @known.filter(own => game.is_listed(own))
+  live known = saves.ids.filter_map(id => homework.from_id(id)).sorted_by(own => own.words)
+  live listed = @known.filter(own => saves.is_listed(own))
 
   if @listed.is_empty() {
     <p class="aside">"There’s no homework here yet. Set your own with + on the shelf."</p>
@@ -77,7 +78,7 @@ pub view HomeworkRack(on.choose) {
 }
 
 view RackedHomework(lesson: Lesson, has_namesake: Bool, on.choose) {
-  live standing = game.standing_of(lesson)
+  live standing = saves.standing_of(lesson)
   live is_open = lesson.id == game.lesson.id
 
   <a
@@ -97,7 +98,7 @@ view RackedHomework(lesson: Lesson, has_namesake: Bool, on.choose) {
 }
 
 pub view Tally(lessons: List<Lesson>) {
-  <small class="tally">{progress.tally(lessons.map(lesson => game.standing_of(lesson)))}</small>
+  <small class="tally">{progress.tally(lessons.map(lesson => saves.standing_of(lesson)))}</small>
 }
 
 view Tile(standing: Standing, is_open: Bool = false, text: Str = "") {

@@ -2,6 +2,7 @@
 import widgets/dialog { AlertDialog }
 import ./game
 import ./glyph { Dab, Wedges, glyph_size, position }
+import ./saves
 import ./shapes { Peg, Shape, Wedge, max_wedges, pegs_a_side }
 import ./signs { Sign }
 
@@ -16,7 +17,7 @@ pub view Reshaping(sign: Sign, on.close) {
   }
 
   fn forget() {
-    game.forget_drawing(sign.run)
+    saves.forget_drawing(sign.run)
     on.close()
   }
 
@@ -48,7 +49,7 @@ pub view Reshaping(sign: Sign, on.close) {
         "Keep this shape"
       </button>
     </footer>
-    if game.drawing_for(sign.run) is not none {
+    if saves.drawing_for(sign.run) is not none {
       <div class="tools memory">
         <button class="ghost small" on.click={forget()}>"Forget my drawing"</button>
       </div>

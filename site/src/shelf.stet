@@ -5,6 +5,7 @@ import ./game
 import ./homework_form { HomeworkForm }
 import ./house { TabletHouse }
 import ./lessons { Lesson, curriculum }
+import ./saves
 import ./seal { Seal }
 
 pub view Shelf() {
@@ -36,7 +37,7 @@ pub view Shelf() {
 }
 
 view ShelvedLesson(lesson: Lesson) {
-  live best = game.best_of(lesson)
+  live best = saves.best_of(lesson)
   live label =
     "Lesson {lesson.id}: {lesson.title}" + (@best.map(marks => ", done in {marks} marks") else "")
 

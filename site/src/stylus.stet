@@ -5,6 +5,7 @@ import ./appraisal
 import ./game
 import ./history
 import ./runs { Span }
+import ./saves
 
 data Pick { draft: Text, first_tap: Span? }
 
@@ -23,7 +24,7 @@ var pointed_at: Text? = none
 pub live letters: Text = unicode.trim_where(@draft, c => c.is_space()).upper_ascii()
 
 pub live forecast =
-  appraisal.forecast(game.lesson.words, game.list, @letters, game.drawing_for(@letters))
+  appraisal.forecast(game.lesson.words, game.list, @letters, saves.drawing_for(@letters))
 
 // The run to light up, wherever it occurs.
 live spotlight: Text = @pointed_at else if @letters.size > 1 { @letters } else { "" }

@@ -24,7 +24,7 @@ pub view UndoButtons() {
       aria-label="Undo"
       data-tip="Undo"
       disabled={not game.can_undo}
-      on.click={step_in_place(:back)}
+      on.click={step_in_place(:undo)}
     >
       <Icon name={icons.undo_2}/>
     </button>
@@ -33,14 +33,14 @@ pub view UndoButtons() {
       aria-label="Redo"
       data-tip="Redo"
       disabled={not game.can_redo}
-      on.click={step_in_place(:forward)}
+      on.click={step_in_place(:redo)}
     >
       <Icon name={icons.redo_2}/>
     </button>
   </div>
 }
 
-type Direction = back | forward
+type Direction = undo | redo
 
 action step_in_place(direction: Direction) {
   queue if running
@@ -48,8 +48,8 @@ action step_in_place(direction: Direction) {
   top = box_of(".undo-buttons").top
   (desk_height, bench_height) = (box_of(".desk").height, box_of(".bench").height)
   match direction {
-    :back => game.step_back()
-    :forward => game.step_forward()
+    :undo => game.undo()
+    :redo => game.redo()
   }
 
   @latest_hold = Hold { desk_height, bench_height, lesson_id: game.lesson.id, signs: game.list }
