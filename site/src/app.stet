@@ -1,11 +1,12 @@
 import widgets/shortcuts { Command }
 import widgets/tooltips { Tooltips }
 import ./address
+import ./afresh
 import ./big_brother { BigBrother }
 import ./game
 import ./gauge { Gauge }
 import ./help { Help }
-import ./history
+import ./house { TabletHouse }
 import ./lesson_view { LessonView }
 import ./shelf { Shelf }
 import ./sign_list_view { SignListView }
@@ -36,7 +37,13 @@ fn hear_key(event: KeyEvent) {
 }
 
 view Page() {
-  <div class="school dark" key={history.returns} on.keydown={hear_key(event)}>
+  <afresh.EachVisit><School/></afresh.EachVisit>
+}
+
+view School() {
+  var is_house_open = false
+
+  <div class="school dark" on.keydown={hear_key(event)}>
     <header class="masthead">
       <hgroup>
         <h1>"The Schoolboy’s Sign List"</h1>
@@ -44,7 +51,8 @@ view Page() {
           "More homework than clay. Invent signs for runs of letters until all twenty words fit."
         </p>
       </hgroup>
-      <Shelf/>
+      <Shelf on.open_house={@is_house_open = true}/>
+      if @is_house_open { <TabletHouse on.close={@is_house_open = false}/> }
       <Help/>
       // On a phone the word list's title is a long way down, and the shelf has no place for it.
       if address.source is :exercise(_) {
@@ -56,27 +64,29 @@ view Page() {
         "There’s no such exercise, so here is lesson 1."
       </p>
     }
-    // The key gives each lesson a clean desk, with no dialog or hint left from another.
-    <main
-      class="desk"
-      class.held={undo_buttons.hold is not none}
-      style.--desk-height="{undo_buttons.hold?.desk_height else 0.0}px"
-      style.--bench-height="{undo_buttons.hold?.bench_height else 0.0}px"
-      key={game.lesson.id}
-    >
-      <div class="lesson-side">
-        <LessonView/>
-        <BigBrother/>
-      </div>
-      <section class="tablet-side" aria-label="Your tablet">
-        <Gauge/>
-        <TabletView/>
-      </section>
-      <div class="bench">
-        <StylusView/>
-        <SignListView/>
-      </div>
-    </main>
+    <afresh.EachLesson><Desk on.open_house={@is_house_open = true}/></afresh.EachLesson>
     <Tooltips/>
   </div>
+}
+
+view Desk(on.open_house) {
+  <main
+    class="desk"
+    class.held={undo_buttons.hold is not none}
+    style.--desk-height="{undo_buttons.hold?.desk_height else 0.0}px"
+    style.--bench-height="{undo_buttons.hold?.bench_height else 0.0}px"
+  >
+    <div class="lesson-side">
+      <LessonView/>
+      <BigBrother/>
+    </div>
+    <section class="tablet-side" aria-label="Your tablet">
+      <Gauge/>
+      <TabletView on.open_house={on.open_house()}/>
+    </section>
+    <div class="bench">
+      <StylusView/>
+      <SignListView/>
+    </div>
+  </main>
 }

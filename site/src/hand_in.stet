@@ -1,13 +1,12 @@
 // Handing in a tablet that fits, for the teacher to read back.
 import widgets/dialog { Dialog }
 import ./game
-import ./house
 import ./marks_view { MarksView }
 import ./next_lesson { NextLesson }
 import ./seal { Seal }
 
 // This stands where the marks used to spill, so it's only drawn while the lesson fits.
-pub view HandIn() {
+pub view HandIn(on.open_house) {
   var is_reading = false
 
   // Another tab can change the signs, and the teacher reads only the tablet that was handed in.
@@ -17,17 +16,16 @@ pub view HandIn() {
     @is_reading = false
   }
 
-  task stop_reading_for_the_house {
-    run while house.is_open
-
+  fn leave_for_the_house() {
     @is_reading = false
+    on.open_house()
   }
 
   <div class="hand-in" tabindex="-1">
     if game.best is some(best) and best <= game.space {
       <Seal rating={game.lesson.rating(best)}/>
       <p>"You’ve handed this lesson in with {best} marks."</p>
-      <NextLesson/>
+      <NextLesson on.open_house={on.open_house()}/>
     } else {
       <button
         class="primary"
@@ -39,11 +37,13 @@ pub view HandIn() {
         "Hand it in"
       </button>
     }
-    if @is_reading { <Reading on.close={@is_reading = false}/> }
+    if @is_reading {
+      <Reading on.close={@is_reading = false} on.open_house={leave_for_the_house()}/>
+    }
   </div>
 }
 
-view Reading(on.close) {
+view Reading(on.close, on.open_house) {
   <Dialog class="reading" aria-labelledby="reading-title" on.close={on.close()}>
     <h2 id="reading-title" tabindex="-1" autofocus>"The teacher reads your tablet back"</h2>
     <ol>
@@ -64,7 +64,7 @@ view Reading(on.close) {
       </div>
       <footer>
         <button on.click={on.close()}>"Back to the tablet"</button>
-        <NextLesson/>
+        <NextLesson on.open_house={on.open_house()}/>
       </footer>
     </div>
   </Dialog>

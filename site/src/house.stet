@@ -1,33 +1,17 @@
 // The tablet house, where a pupil finds all their exercises and homework.
 import icons { Icon }
-import router
 import widgets/dialog { Dialog }
 import widgets/tabs
 import ./address
 import ./exercises { Grade }
 import ./game
-import ./history
 import ./racks { ExerciseRack, HomeworkRack, Tally }
 
 type Room = exercises(Grade) | homework
 
 const rooms: List<Room> = Grade.all.map(grade => Room.exercises(grade)) + [Room.homework]
 
-pub var is_open = false
-
-pub fn open() { @is_open = true }
-
-task close_when_the_address_changes {
-  restart on router.url, history.returns
-
-  @is_open = false
-}
-
-pub view TabletHouse() {
-  if @is_open { <Rooms on.close={@is_open = false}/> }
-}
-
-view Rooms(on.close) {
+pub view TabletHouse(on.close) {
   var room: Room = match address.source {
     :exercise(current) => :exercises(current.grade)
     :homework => :homework

@@ -1,7 +1,6 @@
 // Where "Next lesson" leads, once a tablet has been handed in.
 import ./address
 import ./game
-import ./house
 import ./lessons { Lesson, curriculum }
 import ./saves
 
@@ -22,10 +21,10 @@ fn after_school_lesson(lesson: Lesson) -> Destination {
   if is_last { :house } else { :page(address.of_lesson(curriculum[place + 1])) }
 }
 
-pub view NextLesson() {
+pub view NextLesson(on.open_house) {
   match @destination {
     :page(next) => <a class="button primary" href={next}>"Next lesson"</a>
-    :house => <button class="primary" on.click={house.open()}>"Next lesson"</button>
+    :house => <button class="primary" on.click={on.open_house()}>"Next lesson"</button>
     :nowhere => {}
   }
 }

@@ -3,12 +3,11 @@ import icons { Icon }
 import ./address
 import ./game
 import ./homework_form { HomeworkForm }
-import ./house { TabletHouse }
 import ./lessons { Lesson, curriculum }
 import ./saves
 import ./seal { Seal }
 
-pub view Shelf() {
+pub view Shelf(on.open_house) {
   var is_setting = address.source is :broken_homework(_)
 
   <nav class="shelf" aria-label="Lessons">
@@ -27,12 +26,11 @@ pub view Shelf() {
       aria-label="The tablet house"
       data-tip="The tablet house: exercises and homework"
       aria-current={if address.source is :exercise(_) { "page" } else { none }}
-      on.click={house.open()}
+      on.click={on.open_house()}
     >
       <Icon name={icons.landmark}/>
     </button>
   </nav>
-  <TabletHouse/>
   if @is_setting { <HomeworkForm on.close={@is_setting = false}/> }
 }
 

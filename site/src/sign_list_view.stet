@@ -12,6 +12,13 @@ import ./stylus
 import ./undo_buttons { UndoButtons }
 
 pub view SignListView() {
+  // A row that's removed from under the pointer never hears it leave.
+  task forget_the_pointer {
+    restart on game.tablet.runs
+
+    stylus.point_at(none)
+  }
+
   <section class="panel signs" aria-labelledby="signs-title" tabindex="-1">
     <header>
       <h2 id="signs-title">"Your signs"</h2>

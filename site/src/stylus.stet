@@ -1,9 +1,8 @@
 // The run of letters that the pupil is thinking of giving a sign. It's typed, or it's picked out of
-// a word, by a drag or by a tap on each end.
+// a word, by a drag or by a tap on each end. afresh.stet empties it for each lesson.
 import unicode
 import ./appraisal
 import ./game
-import ./history
 import ./runs { Span }
 import ./saves
 
@@ -28,19 +27,6 @@ pub live forecast =
 
 // The run to light up, wherever it occurs.
 live spotlight: Text = @pointed_at else if @letters.size > 1 { @letters } else { "" }
-
-task start_each_lesson_afresh {
-  restart on game.lesson.id, history.returns
-
-  write("")
-}
-
-// A row that's removed from under the pointer never hears it leave.
-task forget_the_pointer {
-  restart on game.lesson.id, game.tablet.runs, history.returns
-
-  @pointed_at = none
-}
 
 pub fn is_lit(span: Span) -> Bool { span.touches(@spotlight) or span == @first_tap }
 

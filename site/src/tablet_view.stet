@@ -18,7 +18,7 @@ live first_word_at = game.tablet.definition_space()
 // Two rows are kept free below the clay, for the button that hands it in.
 live height = layout.height(max(game.space, game.lesson.capacity + 2 * layout.columns))
 
-pub view TabletView() {
+pub view TabletView(on.open_house) {
   <div class="tablet" class.fired={game.best == game.space}>
     <Clay capacity={game.lesson.capacity} height={@height}/>
     <svg
@@ -40,7 +40,7 @@ pub view TabletView() {
         class="below"
         style.margin-top="{100.0 * layout.height(game.lesson.capacity) / layout.width}%"
       >
-        <HandIn/>
+        <HandIn on.open_house={on.open_house()}/>
       </div>
     }
   </div>
