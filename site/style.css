@@ -1,4 +1,5 @@
 @import "stet/look";
+@import "./screens.css";
 
 @palette { color: #e6b45c; gray: cool }
 
@@ -166,7 +167,7 @@ dialog footer {
 }
 
 /* After Undo or Redo the page gets no shorter, and the browser doesn't scroll it to follow a mark. */
-@media (width >= 46rem) {
+@variant wider-than-phone {
   .held {
     min-height: var(--desk-height);
     align-content: start;
@@ -178,7 +179,7 @@ dialog footer {
   }
 }
 
-@media (width < 68rem) {
+@variant narrow {
   .desk {
     grid-template: "tablet bench" auto "lesson bench" 1fr / minmax(0, 1.4fr) minmax(18rem, 1fr);
   }
@@ -190,7 +191,7 @@ dialog footer {
 }
 
 /* On a phone everything is in one column, and the gauge and the stylus stay on the screen. */
-@media (width < 46rem) {
+@variant phone {
   .school {
     padding: 0 0.6rem;
   }
@@ -232,7 +233,7 @@ dialog footer {
 }
 
 /* Large text on a phone needs the width that a dialog's margins would take. */
-@media (width < 20rem) {
+@variant large-text {
   .school dialog {
     width: calc(100vw - 0.5rem);
     max-width: calc(100% - 0.5rem);

@@ -66,7 +66,7 @@ rect {
   margin-left: auto;
 }
 
-@media (width < 46rem) {
+@variant phone {
   .gauge {
     position: sticky;
     top: 0;

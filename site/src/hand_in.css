@@ -87,13 +87,13 @@ li {
 }
 
 /* Where it wouldn't fit in that half, as with large text on a phone, it just follows the words. */
-@media (width < 20rem), (width < 22.5rem) and (height < 40rem), (width < 40rem) and (height < 30rem) {
+@variant no-room-for-praise {
   .outcome {
     position: static;
   }
 }
 
-@media (width < 20rem) {
+@variant large-text {
   .judgment {
     flex-direction: column;
   }

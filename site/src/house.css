@@ -48,7 +48,7 @@ b {
   font: 700 1.1rem var(--font-heading);
 }
 
-@media (max-width: 34rem) {
+@variant narrow-house {
   .house :global([role="tablist"]) {
     grid-template-columns: 100%;
   }

@@ -108,15 +108,14 @@ a:hover .tile {
   color: var(--faint);
 }
 
-/* The arrow keys go by this too, in racks.stet. */
-@media (max-width: 34rem) {
+@variant narrow-house {
   .rack {
     grid-template-columns: repeat(5, 1fr);
   }
 }
 
 /* With large text on a phone, a long word needs the whole width. */
-@media (width < 20rem) {
+@variant large-text {
   .homework a {
     gap: 0.3rem;
     padding-inline: 0;

@@ -1,4 +1,5 @@
 // The little tablets in the tablet house, each marked with how far it has come.
+import browser
 import icons { Icon }
 import ./address
 import ./exercises { Exercise, Grade, exercises_a_grade }
@@ -41,12 +42,11 @@ view RackedExercise(exercise: Exercise, on.choose) {
 // Tab reaches every exercise, but the arrow keys, Home and End are quicker.
 fn move_focus(event: KeyEvent, from: Int) {
   if event.alt or event.meta { return }  // With these, an arrow means Back or Forward.
-  columns = if Window.matches_media("(max-width: 34rem)") { 5 } else { 10 }  // As in racks.css.
   to = match event.key {
     "ArrowLeft" => from - 1
     "ArrowRight" => from + 1
-    "ArrowUp" => from - columns
-    "ArrowDown" => from + columns
+    "ArrowUp" => from - exercises_a_row()
+    "ArrowDown" => from + exercises_a_row()
     "Home" => 0
     "End" => exercises_a_grade - 1
     else => return
@@ -54,6 +54,12 @@ fn move_focus(event: KeyEvent, from: Int) {
 
   event.prevent_default()
   if 0 <= to < exercises_a_grade { Window.focus_match(".rack a", to) }
+}
+
+// The style sheet decides this, and the browser lists a width for each column that it drew.
+fn exercises_a_row() -> Int {
+  rack = document.query_selector(".rack") else panic("an exercise is drawn in a rack")
+  window.get_computed_style(rack).get_property_value("grid-template-columns").words().list().size
 }
 
 pub view HomeworkRack(on.choose) {

@@ -39,7 +39,7 @@
   inset: -0.35rem -0.35rem auto auto;
 }
 
-@media (width < 46rem) {
+@variant phone {
   .shelf {
     flex: 1;
     gap: 0.3rem;

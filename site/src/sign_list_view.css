@@ -87,7 +87,7 @@ li {
 }
 
 /* A row that overflowed would make a phone widen the page, and so move whatever is fixed to it. */
-@media (width < 20rem) {
+@variant large-text {
   li {
     flex-wrap: wrap;
     justify-content: space-between;

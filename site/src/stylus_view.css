@@ -65,7 +65,7 @@ h2 label {
   font-weight: 600;
 }
 
-@media (width < 46rem) {
+@variant phone {
   .stylus {
     order: 1;
     position: sticky;
@@ -107,14 +107,14 @@ h2 label {
   }
 }
 
-@media (width < 24rem) {
+@variant small-phone {
   .forecast {
     min-height: 3lh;
   }
 }
 
 /* Large text on a phone needs the whole width, so only the last line makes way for them. */
-@media (width < 20rem) {
+@variant large-text {
   .forecast {
     margin-right: 0;
   }

@@ -71,7 +71,7 @@
 }
 
 /* The grain of the clay shows through the pigment. */
-.cell:not(.spilled) :global(.dab) {
+.cell:not(.spilled) .sign :global(.dab) {
   opacity: 0.8;
 }
 

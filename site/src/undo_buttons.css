@@ -3,7 +3,7 @@
 }
 
 /* The tablet above the sign list changes its height, so here they take a corner of the stylus. */
-@media (width < 46rem) {
+@variant phone {
   .undo-buttons {
     position: fixed;
     inset: auto 0 0 auto;
