@@ -16,10 +16,6 @@
   --spilled: #f59b85;
   --clay: #cfab7e;
   --incised: #3e2612;
-  /* This suits a finger, so it doesn't grow with the text. */
-  --corner-button: 44px;
-  /* A scrollbar that came and went would move Undo sideways. */
-  scrollbar-gutter: stable;
   background: var(--night);
 }
 
@@ -164,19 +160,6 @@ dialog footer {
 
 .bad {
   color: var(--spilled);
-}
-
-/* After Undo or Redo the page gets no shorter, and the browser doesn't scroll it to follow a mark. */
-@variant wider-than-phone {
-  .held {
-    min-height: var(--desk-height);
-    align-content: start;
-    overflow-anchor: none;
-  }
-
-  .held .bench {
-    min-height: var(--bench-height);
-  }
 }
 
 @variant narrow {

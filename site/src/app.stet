@@ -13,7 +13,7 @@ import ./sign_list_view { SignListView }
 import ./stylus
 import ./stylus_view { StylusView }
 import ./tablet_view { TabletView }
-import ./undo_buttons
+import ./undo_buttons { HeldBench, HeldDesk }
 
 type Shortcut = undo | redo | clear
 
@@ -70,12 +70,7 @@ view School() {
 }
 
 view Desk(on.open_house) {
-  <main
-    class="desk"
-    class.held={undo_buttons.hold is not none}
-    style.--desk-height="{undo_buttons.hold?.desk_height else 0.0}px"
-    style.--bench-height="{undo_buttons.hold?.bench_height else 0.0}px"
-  >
+  <HeldDesk>
     <div class="lesson-side">
       <LessonView/>
       <BigBrother/>
@@ -84,9 +79,9 @@ view Desk(on.open_house) {
       <Gauge/>
       <TabletView on.open_house={on.open_house()}/>
     </section>
-    <div class="bench">
+    <HeldBench>
       <StylusView/>
       <SignListView/>
-    </div>
-  </main>
+    </HeldBench>
+  </HeldDesk>
 }

@@ -84,10 +84,8 @@ h2 label {
     clip-path: inset(50%);
   }
 
-  /* Undo and Redo are fixed beside it. */
   .forecast {
     min-height: 2.9rem;
-    margin-right: calc(2 * var(--corner-button) - 0.4rem);
   }
 
   .account, .account div {
@@ -110,20 +108,5 @@ h2 label {
 @variant small-phone {
   .forecast {
     min-height: 3lh;
-  }
-}
-
-/* Large text on a phone needs the whole width, so only the last line makes way for them. */
-@variant large-text {
-  .forecast {
-    margin-right: 0;
-  }
-
-  .forecast p::after {
-    content: "";
-    display: inline-block;
-    vertical-align: top;
-    width: calc(2 * var(--corner-button));
-    height: var(--corner-button);
   }
 }

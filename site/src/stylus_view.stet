@@ -3,6 +3,7 @@ import ./game
 import ./glyph { Glyph }
 import ./signs { Refusal }
 import ./stylus
+import ./undo_buttons { BesideUndo }
 
 pub view StylusView() {
   <form class="panel stylus" on.submit={stylus.invent()}>
@@ -23,7 +24,7 @@ pub view StylusView() {
         "Invent"
       </button>
     </div>
-    <div id="forecast" class="forecast" aria-live="polite">
+    <BesideUndo id="forecast" class="forecast" aria-live="polite">
       match stylus.forecast {
         :refused(refusal) => <p class="aside">{explain(refusal, stylus.letters)}</p>
         :change(_, in_words, in_definitions) => <Account
@@ -31,7 +32,7 @@ pub view StylusView() {
           in_definitions={in_definitions}
         />
       }
-    </div>
+    </BesideUndo>
   </form>
 }
 

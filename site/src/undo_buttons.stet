@@ -1,17 +1,22 @@
-// Undo and Redo, which stay under the finger however much a step changes the page. On a narrow
-// screen they're fixed to a corner. On a wider one, the desk is held still around them.
+// Undo and Redo, which stay under the finger however much a step changes the page.
+//
+// On a phone they're fixed to the bottom corner, where `BesideUndo` makes room for them. On a wider
+// screen they lie on the bench. So a press measures `HeldDesk` and `HeldBench`, which then get no
+// shorter, and scrolls the page by any distance that the buttons have still moved.
 import browser
 import icons { Icon }
 import ./game
 import ./signs { SignList }
 
+type Direction = undo | redo
+
 // How tall the desk and the bench were before a step, and what that step led to.
-pub data Hold { desk_height: F64, bench_height: F64, lesson_id: Text, signs: SignList }
+data Hold { desk_height: F64, bench_height: F64, lesson_id: Text, signs: SignList }
 
 var latest_hold: Hold? = none
 
 // A hold lasts until some other move is made.
-pub live hold: Hold? = match @latest_hold {
+live hold: Hold? = match @latest_hold {
   some(held) if held.lesson_id == game.lesson.id and held.signs == game.list => held
   else => none
 }
@@ -40,7 +45,22 @@ pub view UndoButtons() {
   </div>
 }
 
-type Direction = undo | redo
+pub view HeldDesk(children: view()) {
+  <main
+    class="desk"
+    class.held={@hold is not none}
+    style.--held-height="{@hold?.desk_height else 0.0}px"
+  >
+    children()
+  </main>
+}
+
+pub view HeldBench(children: view()) {
+  <div class="bench" style.--held-height="{@hold?.bench_height else 0.0}px">children()</div>
+}
+
+// This goes round whatever shares the bottom of a phone's screen with the buttons.
+pub view BesideUndo(children: view(), ...div) {<div class="beside-undo" ...>children()</div>}
 
 action step_in_place(direction: Direction) {
   queue if running
