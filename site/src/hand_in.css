@@ -9,7 +9,8 @@
   animation: appear 0.5s 0.4s backwards;
 }
 
-.hand-in > button {
+/* That's "Hand it in", or "Next lesson" after lesson 7. */
+.hand-in > :global(button) {
   height: 3rem;
   padding-inline: 2rem;
   font: 700 1.2rem var(--font-heading);

@@ -1,7 +1,7 @@
 import json
 import test_tabs { css, open_tab }
 import ./lessons { curriculum }
-import ./play { earn_seal, invent, marks_drawn, title }
+import ./play { earn_seal, invent, marks_drawn, open_screen, title }
 import ./samples { middling_but }
 
 with test_tabs
@@ -49,4 +49,14 @@ test "the house that lesson 7 leads to stays open, even if another tab flattens 
   tab.click(css("dialog button", text: "Next lesson"))
   other.click("Flatten all")
   expect marks_drawn(tab) == 134 and tab.texts(css("dialog h2")) == ["The tablet house"]
+}
+
+test "under lesson 7's tablet, it's as large a button as Hand it in" {
+  set_time_limit(120s)
+  tab = open_screen("/?lesson=7", is_still: true)
+  invent(tab, curriculum[6].answer.join(" "))
+  height = tab.bounding_box("Hand it in").height
+  tab.click("Hand it in")
+  tab.click("Back to the tablet")
+  expect tab.bounding_box("Next lesson").height == height
 }
