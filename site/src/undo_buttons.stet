@@ -1,8 +1,9 @@
 // Undo and Redo, which stay under the finger however much a step changes the page.
 //
 // On a phone they're fixed to the bottom corner, where `BesideUndo` makes room for them. On a wider
-// screen they lie on the bench. So a press measures `HeldDesk` and `HeldBench`, which then get no
-// shorter, and scrolls the page by any distance that the buttons have still moved.
+// screen they lie on the bench, under a forecast that keeps its height. There a press measures
+// `HeldDesk` and `HeldBench`, which then get no shorter, and scrolls the page by any distance that
+// the buttons have still moved.
 import browser
 import icons { Icon }
 import ./game
@@ -59,8 +60,10 @@ pub view HeldBench(children: view()) {
   <div class="bench" style.--held-height="{@hold?.bench_height else 0.0}px">children()</div>
 }
 
-// This goes round whatever shares the bottom of a phone's screen with the buttons.
-pub view BesideUndo(children: view(), ...div) {<div class="beside-undo" ...>children()</div>}
+pub view BesideUndo(children: view(), ...div) {
+  // This goes round whatever shares the bottom of a phone's screen with the buttons.
+  <div class="beside-undo" ...>children()</div>
+}
 
 action step_in_place(direction: Direction) {
   queue if running
